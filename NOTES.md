@@ -1,0 +1,17 @@
+# Notes
+
+## Open questions
+- SPEC.md doesn't say what multiplying does where the backdrop is partly clear. This program uses
+  the W3C compositing formula, as art programs do: over nothing, a multiplied layer shows as it is.
+- SPEC.md doesn't say whether a group's layers see what's below the group. Here they don't: a group
+  is painted on a clear sheet, and that sheet is then blended as one layer.
+- SPEC.md describes art as rectangular patches, so plates are written as rectangles with exact
+  colors. No image file is read or written, since its 8-bit channels would round the fractions.
+
+## Rules that must always hold
+1. Whatever lettering goes in its declared area, the flattened episode has exactly the pixels of
+   the original. Nothing is rounded.
+2. Two layers trade places only if they don't overlap, or if both multiply.
+3. Lettering is never baked into a plate, and never lost: all of it is still there to translate.
+4. When two versions are reported to be identical, no pixel differed with the made-up lettering.
+5. The episode's own file is never overwritten, and a failed run leaves no half-written output.
