@@ -1,0 +1,186 @@
+// The color of one pixel, with no rounding.
+import big { Nat }
+import ./fraction { Fraction, divided }
+import ./shade { Blend, Shade, Terms }
+
+pub type Channel = red | green | blue
+
+// Each number is a numerator over `whole`, and the three channels are multiplied by alpha.
+// Blending doesn't reduce them, so call `reduced` before comparing two colors with `==`.
+pub type Color { red: Nat, green: Nat, blue: Nat, alpha: Nat, whole: Nat }
+  // However colors are blended, no channel goes above 1.
+  claim @red.value() <= @alpha.value()
+  claim @green.value() <= @alpha.value()
+  claim @blue.value() <= @alpha.value()
+  claim @alpha.value() <= @whole.value() and @whole.value() > 0
+
+spec fn Color.terms(self, channel: Channel) -> Terms {
+  tone = match channel {
+    :red => @red
+    :green => @green
+    :blue => @blue
+  }
+
+  Terms { tone: tone.value(), alpha: @alpha.value(), whole: @whole.value() }
+}
+
+pub spec fn Color.shade(self, channel: Channel) -> Shade {
+  opaque
+  @terms(channel).lowest()
+}
+
+pub fn Color.clear() -> Color {
+  claim every channel: Channel { result.shade(channel) == Shade.clear() }
+
+  zero = Nat.zero()
+  Color { red: zero, green: zero, blue: zero, alpha: zero, whole: Nat.from_u64(1) }
+}
+
+// The channels are given as people write them, before they're multiplied by alpha.
+pub fn Color.of(red: Fraction, green: Fraction, blue: Fraction, alpha: Fraction) -> Color {
+  green_blue = green.denominator.mul(blue.denominator)
+  red_blue = red.denominator.mul(blue.denominator)
+  red_green = red.denominator.mul(green.denominator)
+  whole = red.denominator.mul(green_blue)
+  prove whole.value() == green.denominator.value() * red_blue.value()
+  prove whole.value() == blue.denominator.value() * red_green.value()
+  solid = Color {
+    red: red.numerator.mul(green_blue),
+    green: green.numerator.mul(red_blue),
+    blue: blue.numerator.mul(red_green),
+    alpha: whole,
+    whole,
+  }
+
+  solid.through(Color.of_opacity(alpha)).reduced()
+}
+
+// A mask that lets this much through.
+pub fn Color.of_opacity(opacity: Fraction) -> Color {
+  Color { ..Color.clear(), alpha: opacity.numerator, whole: opacity.denominator }
+}
+
+pub fn Color.of_bytes(red: u8, green: u8, blue: u8, alpha: u8) -> Color {
+  Color.of(
+    Fraction.of_byte(red),
+    Fraction.of_byte(green),
+    Fraction.of_byte(blue),
+    Fraction.of_byte(alpha),
+  )
+}
+
+pub fn Color.is_clear(self) -> Bool {
+  claim every channel: Channel { result == (@shade(channel) == Shade.clear()) }
+
+  @alpha.is_zero()
+}
+
+pub fn Color.is_opaque(self) -> Bool {
+  claim every channel: Channel { result == @shade(channel).is_opaque() }
+
+  @alpha.compare(@whole) == 0
+}
+
+// Returns the color that results from drawing this one on `below`.
+pub fn Color.over(self, below: Color, blend: Blend) -> Color {
+  claim every channel: Channel {
+    result.shade(channel) == @shade(channel).over(below.shade(channel), blend)
+  }
+
+  alpha = @alpha.mul(below.whole).add(@gap().mul(below.alpha))
+  whole = @whole.mul(below.whole)
+  prove every channel: Channel {
+    @terms(channel).over(below.terms(channel), blend).alpha == alpha.value()
+      and @terms(channel).over(below.terms(channel), blend).whole == whole.value()
+  } by {
+    unfold @terms(channel).over(below.terms(channel), blend)
+  }
+
+  mixed = Color {
+    red: @tone_over(below, :red, blend),
+    green: @tone_over(below, :green, blend),
+    blue: @tone_over(below, :blue, blend),
+    alpha,
+    whole,
+  }
+
+  prove every channel: Channel {
+    mixed.shade(channel) == @shade(channel).over(below.shade(channel), blend)
+  } by {
+    prove mixed.terms(channel) == @terms(channel).over(below.terms(channel), blend)
+    shade.over_of_lowest(@terms(channel), below.terms(channel), blend)
+  }
+
+  mixed
+}
+
+fn Color.tone_over(self, below: Color, channel: Channel, blend: Blend) -> Nat {
+  claim result.value() == @terms(channel).over(below.terms(channel), blend).tone
+
+  proof unfold @terms(channel).over(below.terms(channel), blend)
+  own_tone = match blend {
+    :cover => @tone(channel).mul(below.whole)
+    :multiply => @tone(channel).mul(below.gap().add(below.tone(channel)))
+  }
+
+  own_tone.add(@gap().mul(below.tone(channel)))
+}
+
+fn Color.tone(self, channel: Channel) -> read Nat {
+  match channel {
+    :red => @red
+    :green => @green
+    :blue => @blue
+  }
+}
+
+// The numerator of 1 minus alpha.
+fn Color.gap(self) -> Nat {
+  claim result.value() == @whole.value() - @alpha.value()
+
+  @whole.checked_sub(@alpha) else panic("alpha is at most 1")
+}
+
+// Returns what shows of this color through a mask, of which only the alpha counts.
+pub fn Color.through(self, mask: Color) -> Color {
+  claim every channel: Channel {
+    result.shade(channel) == @shade(channel).through(mask.shade(channel))
+  }
+
+  shown = Color {
+    red: @red.mul(mask.alpha),
+    green: @green.mul(mask.alpha),
+    blue: @blue.mul(mask.alpha),
+    alpha: @alpha.mul(mask.alpha),
+    whole: @whole.mul(mask.whole),
+  }
+
+  prove every channel: Channel {
+    shown.shade(channel) == @shade(channel).through(mask.shade(channel))
+  } by {
+    unfold @terms(channel).through(mask.terms(channel))
+    shade.through_of_lowest(@terms(channel), mask.terms(channel))
+  }
+
+  shown
+}
+
+// Returns the same color in lowest terms.
+pub fn Color.reduced(self) -> Color {
+  claim every channel: Channel { result.shade(channel) == @shade(channel) }
+
+  factor = @whole.gcd(@alpha).gcd(@red).gcd(@green).gcd(@blue)
+  lowest = Color {
+    red: divided(@red, factor),
+    green: divided(@green, factor),
+    blue: divided(@blue, factor),
+    alpha: divided(@alpha, factor),
+    whole: divided(@whole, factor),
+  }
+
+  prove every channel: Channel { lowest.shade(channel) == @shade(channel) } by {
+    shade.scale_is_ignored(lowest.terms(channel), factor.value())
+  }
+
+  lowest
+}

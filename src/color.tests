@@ -1,0 +1,35 @@
+fn share(numerator: u64, denominator: u64) -> Fraction {
+  Fraction.of(Nat.from_u64(numerator), Nat.from_u64(denominator)) else panic("it's above 1")
+}
+
+fn red(alpha: u8) -> Color { Color.of_bytes(255, 0, 0, alpha) }
+fn blue(alpha: u8) -> Color { Color.of_bytes(0, 0, 255, alpha) }
+
+test "covering mixes by alpha" {
+  expect red(255).over(blue(255), :cover).reduced() == red(255)
+  expect red(51).over(blue(255), :cover).reduced() == Color.of_bytes(51, 0, 204, 255)
+  expect red(85).over(blue(85), :cover).reduced()
+    == Color.of(share(3, 5), share(0, 1), share(2, 5), share(5, 9))
+}
+
+test "multiplying darkens what's there, and shows as it is over nothing" {
+  gray = Color.of_bytes(85, 85, 85, 255)
+  expect red(255).over(gray, :multiply).reduced() == Color.of_bytes(85, 0, 0, 255)
+  expect gray.over(gray, :multiply).reduced()
+    == Color.of(share(1, 9), share(1, 9), share(1, 9), share(1, 1))
+  expect red(85).over(blue(85), :multiply).reduced()
+    == Color.of(share(2, 5), share(0, 1), share(2, 5), share(5, 9))
+  expect red(51).over(Color.clear(), :multiply).reduced() == red(51)
+}
+
+test "only a mask's alpha counts" {
+  expect red(255).through(blue(51)).reduced() == red(51)
+  expect red(255).through(blue(0)).reduced() == Color.clear()
+}
+
+test "a hundred faint layers are never rounded to opaque" {
+  var color = Color.clear()
+  for _ in 0..100 { color = red(254).over(color, :cover) }
+  expect not color.is_opaque() and not color.is_clear()
+  expect color.reduced().whole == Nat.from_u64(255).pow(100)
+}

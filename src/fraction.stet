@@ -1,0 +1,33 @@
+// Exact numbers from 0 to 1, which are what channels and opacities are written in.
+import big { Nat }
+
+// These are always in lowest terms, so `==` compares their values.
+pub type Fraction { pub readonly numerator: Nat, pub readonly denominator: Nat }
+  claim @numerator.value() <= @denominator.value() and @denominator.value() > 0
+
+// Returns none if the quotient isn't a number from 0 to 1.
+pub fn Fraction.of(numerator: Nat, denominator: Nat) -> Fraction? {
+  if denominator.is_zero() or numerator.compare(denominator) > 0 { return none }
+  factor = numerator.gcd(denominator)
+  Fraction { numerator: divided(numerator, factor), denominator: divided(denominator, factor) }
+}
+
+pub fn Fraction.of_byte(byte: u8) -> Fraction {
+  Fraction.of(Nat.from_u64(byte), Nat.from_u64(255)) else panic("a byte is at most 255")
+}
+
+// Divides by a number that's known to be a factor.
+pub fn divided(number: Nat, factor: Nat) -> Nat {
+  claim factor.value() > 0 and result.value() * factor.value() == number.value()
+
+  division = number.div_rem(factor) else panic("a factor isn't 0")
+  if not division.remainder.is_zero() { panic("a factor leaves no remainder") }
+  division.quotient
+}
+
+test "a fraction is reduced, and is never above 1" {
+  expect Fraction.of(Nat.from_u64(1), Nat.from_u64(5)) == Fraction.of_byte(51)
+  expect Fraction.of(Nat.zero(), Nat.from_u64(7)) == Fraction.of_byte(0)
+  expect Fraction.of(Nat.from_u64(6), Nat.from_u64(5)) is none
+  expect Fraction.of(Nat.zero(), Nat.zero()) is none
+}
