@@ -57,6 +57,8 @@ pub fn Color.of(red: Fraction, green: Fraction, blue: Fraction, alpha: Fraction)
 
 // A mask that lets this much through.
 pub fn Color.of_opacity(opacity: Fraction) -> Color {
+  claim every channel: Channel { result.shade(channel) == opacity.shade() }
+
   Color { ..Color.clear(), alpha: opacity.numerator, whole: opacity.denominator }
 }
 

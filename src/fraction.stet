@@ -1,9 +1,16 @@
 // Exact numbers from 0 to 1, which are what channels and opacities are written in.
 import big { Nat }
+import ./shade { Shade, Terms }
 
 // These are always in lowest terms, so `==` compares their values.
 pub type Fraction { pub readonly numerator: Nat, pub readonly denominator: Nat }
   claim @numerator.value() <= @denominator.value() and @denominator.value() > 0
+
+// A mask that lets this much through.
+pub spec fn Fraction.shade(self) -> Shade {
+  opaque
+  Terms { tone: 0, alpha: @numerator.value(), whole: @denominator.value() }.lowest()
+}
 
 // Returns none if the quotient isn't a number from 0 to 1.
 pub fn Fraction.of(numerator: Nat, denominator: Nat) -> Fraction? {

@@ -1,0 +1,114 @@
+// An episode's layers, and the picture that they make. The original and the flattened episode are
+// both values of these types.
+import ./area { Area, Point }
+import ./color { Channel, Color }
+import ./fraction { Fraction }
+import ./shade { Blend, Shade }
+
+// Only what's inside `page` is part of the picture.
+pub data Episode { page: Area, layers: List<Layer> }
+
+pub data Layer { art: Art, blend: Blend }
+
+pub type Art =
+  | plate(Plate)
+  | lettering(Lettering)
+  | group(List<Layer>)  // The layers are painted on a clear sheet, from the first to the last.
+  | faded(Art, opacity: Fraction)
+  | masked(Art, mask: Art)
+
+// Fixed art, which has no room for lettering. A patch is a plate with one tile. Tiles don't blend:
+// where two overlap, the later one shows. `sources` names the patches that a plate was made from.
+pub data Plate { tiles: List<Tile>, sources: List<Text> = [] }
+
+pub data Tile { area: Area, color: Frozen<Color> }
+
+// An image that changes by language, and shows only inside its area.
+pub data Lettering { name: Text, area: Area }
+
+// The color that each lettering has at one pixel, by its name. One that's left out is clear there.
+pub type Inks = Map<Text, Color>
+
+// One channel of one pixel, with some lettering. What holds for every probe holds for the whole
+// picture in every language.
+pub data Probe { point: Point, channel: Channel, inks: Inks }
+
+pub spec fn Art.shade(self, probe: Probe) -> Shade {
+  match self {
+    :plate(plate) => tiled(plate.tiles, probe)
+    :lettering(lettering) => {
+      if lettering.area.has(probe.point) and probe.inks.get(lettering.name) is some(ink) {
+        ink.shade(probe.channel)
+      } else {
+        Shade.clear()
+      }
+    }
+    :group(layers) => painted(layers, probe, Shade.clear())
+    :faded(art, opacity) => art.shade(probe).through(opacity.shade())
+    :masked(art, mask) => art.shade(probe).through(mask.shade(probe))
+  }
+}
+
+pub spec fn tiled(tiles: [Tile], probe: Probe) -> Shade {
+  last = tiles.last() else return Shade.clear()
+  if last.area.has(probe.point) {
+    last.color.shade(probe.channel)
+  } else {
+    tiled(tiles[..tiles.size - 1], probe)
+  }
+}
+
+// What the backdrop becomes when these layers are drawn on it.
+pub spec fn painted(layers: [Layer], probe: Probe, backdrop: Shade) -> Shade {
+  if layers.is_empty() { return backdrop }
+  last = layers[layers.size - 1]
+  last.art.shade(probe).over(painted(layers[..layers.size - 1], probe, backdrop), last.blend)
+}
+
+pub fn Art.color_at(self, point: Point, inks: Inks) -> Color {
+  claim every channel: Channel {
+    result.shade(channel) == @shade(Probe { point, channel, inks })
+  }
+
+  match self {
+    :plate(plate) => plate.color_at(point)
+    :lettering(lettering) => {
+      if lettering.area.has(point) and inks.get(lettering.name) is some(ink) {
+        ink
+      } else {
+        Color.clear()
+      }
+    }
+    :group(layers) => {
+      var color = Color.clear()
+      for at, layer in layers {
+        invariant every channel: Channel {
+          color.shade(channel)
+            == painted(layers[..at], Probe { point, channel, inks }, Shade.clear())
+        }
+
+        color = layer.art.color_at(point, inks).over(color, layer.blend)
+      }
+
+      color
+    }
+    :faded(art, opacity) => art.color_at(point, inks).through(Color.of_opacity(opacity))
+    :masked(art, mask) => art.color_at(point, inks).through(mask.color_at(point, inks))
+  }
+}
+
+fn Plate.color_at(self, point: Point) -> Color {
+  claim every probe: Probe {
+    if probe.point == point { result.shade(probe.channel) == tiled(@tiles, probe) }
+  }
+
+  for at, tile in reverse @tiles {
+    invariant every probe: Probe {
+      if probe.point == point { tiled(@tiles, probe) == tiled(@tiles[..at], probe) }
+    }
+
+    if tile.area.has(point) { return tile.color.value }
+  }
+
+  Color.clear()
+}
