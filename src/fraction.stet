@@ -23,6 +23,8 @@ pub fn Fraction.of_byte(byte: u8) -> Fraction {
   Fraction.of(Nat.from_u64(byte), Nat.from_u64(255)) else panic("a byte is at most 255")
 }
 
+pub fn Fraction.is_one(self) -> Bool { @numerator == @denominator }
+
 // Divides by a number that's known to be a factor.
 pub fn divided(number: Nat, factor: Nat) -> Nat {
   claim factor.value() > 0 and result.value() * factor.value() == number.value()
