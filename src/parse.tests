@@ -1,4 +1,5 @@
 import ./area { Point }
+import ./model
 
 fn color_of(layers: Str) -> Color {
   Art.group(episode("page 1 1 {layers}").layers).color_at(Point { x: 0, y: 0 }, Map()).reduced()
@@ -60,4 +61,9 @@ test "nesting is limited" {
   expect problem("page 1 1\n" + "group \{\n".repeat(1000) + "}".repeat(1000)) == "none"
   expect problem("page 1 1\n" + "group \{\n".repeat(1001) + "}".repeat(1001))
     == "1002:7: groups and masks are nested more than 1000 deep"
+}
+
+test "a parsed episode has the model's pixels" (seed: u64) {
+  scene = model.scene(seed)
+  model.expect_same_picture(scene, episode(scene.source()))
 }
