@@ -1,13 +1,13 @@
 // The laws of blending that flattening relies on. Each holds for all exact colors.
-import ./shade { Blend, Shade, Terms }
+part of shade
 
 // A clear pixel changes nothing, and over a clear one the blend makes no difference.
-pub proof fn clear_is_neutral(color: Shade, blend: Blend) {
-  claim Shade.clear().over(color, blend) == color
-  claim color.over(Shade.clear(), blend) == color
+pub proof fn clear_is_neutral(top: Shade, below: Shade, blend: Blend) {
+  about top.over(below, blend)
+  claim if top == Shade.clear() { top.over(below, blend) == below }
+  claim if below == Shade.clear() { top.over(below, blend) == top }
 
-  unfold Shade.clear().terms.over(color.terms, blend)
-  unfold color.terms.over(Shade.clear().terms, blend)
+  unfold top.terms.over(below.terms, blend)
 }
 
 // Two layers with the same blend can be merged before the backdrop is known.
@@ -17,8 +17,8 @@ pub proof fn like_blends_merge(top: Shade, middle: Shade, below: Shade, blend: B
   (a, b, c) = (top.terms, middle.terms, below.terms)
   terms_merge(a, b, c, blend)
   prove c.lowest() == below and a.lowest() == top
-  shade.over_of_lowest(a.over(b, blend), c, blend)
-  shade.over_of_lowest(a, b.over(c, blend), blend)
+  over_of_lowest(a.over(b, blend), c, blend)
+  over_of_lowest(a, b.over(c, blend), blend)
 }
 
 proof fn terms_merge(a: Terms, b: Terms, c: Terms, blend: Blend) {
@@ -44,36 +44,39 @@ pub proof fn multiplies_commute(first: Shade, second: Shade, below: Shade) {
 }
 
 pub proof fn opaque_hides(top: Shade, below: Shade) {
-  require top.is_opaque()
-  claim top.over(below, :cover) == top
+  about top.over(below, :cover)
+  claim if top.is_opaque() { top.over(below, :cover) == top }
 
-  unfold top.terms.over(below.terms, :cover)
-  prove top.terms.over(below.terms, :cover) == top.terms.times(below.terms.whole)
-  shade.scale_is_ignored(top.terms, below.terms.whole)
+  if top.is_opaque() {
+    unfold top.terms.over(below.terms, :cover)
+    prove top.terms.over(below.terms, :cover) == top.terms.times(below.terms.whole)
+    scale_is_ignored(top.terms, below.terms.whole)
+  }
 }
 
 pub proof fn opaque_stays(top: Shade, below: Shade, blend: Blend) {
-  require top.is_opaque() or below.is_opaque()
-  claim top.over(below, blend).is_opaque()
+  about top.over(below, blend)
+  claim if top.is_opaque() or below.is_opaque() { top.over(below, blend).is_opaque() }
 
   unfold top.terms.over(below.terms, blend)
   unfold top.over(below, blend)
 }
 
-pub proof fn clear_masks(color: Shade) {
-  claim color.through(Shade.clear()) == Shade.clear()
-  claim Shade.clear().through(color) == Shade.clear()
+pub proof fn clear_masks(color: Shade, mask: Shade) {
+  about color.through(mask)
+  claim if color == Shade.clear() or mask == Shade.clear() { color.through(mask) == Shade.clear() }
 
-  unfold color.terms.through(Shade.clear().terms)
-  unfold Shade.clear().terms.through(color.terms)
-  shade.scale_is_ignored(Shade.clear().terms, color.terms.whole)
+  unfold color.terms.through(mask.terms)
+  scale_is_ignored(Shade.clear().terms, color.terms.whole * mask.terms.whole)
 }
 
 pub proof fn opaque_mask_shows_all(color: Shade, mask: Shade) {
-  require mask.is_opaque()
-  claim color.through(mask) == color
+  about color.through(mask)
+  claim if mask.is_opaque() { color.through(mask) == color }
 
-  unfold color.terms.through(mask.terms)
-  prove color.terms.through(mask.terms) == color.terms.times(mask.terms.whole)
-  shade.scale_is_ignored(color.terms, mask.terms.whole)
+  if mask.is_opaque() {
+    unfold color.terms.through(mask.terms)
+    prove color.terms.through(mask.terms) == color.terms.times(mask.terms.whole)
+    scale_is_ignored(color.terms, mask.terms.whole)
+  }
 }

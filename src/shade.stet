@@ -2,7 +2,7 @@
 // none of this is built into the program.
 //
 // Red, green and blue never affect each other, so this describes one channel at a time.
-part proofs/shade
+part laws, proofs/shade
 
 pub type Blend = cover | multiply
 

@@ -1,0 +1,203 @@
+// Cuts a page into regions in which no edge of any layer falls. A region like that has one color,
+// apart from its lettering, so the work on an episode depends on its layers and not on its pixels.
+import ./area { Area, Point }
+import ./art { Art, Layer, Plate, Probe, Tile, painted, tiled }
+import ./shade { Shade }
+
+pub spec fn is_clear_in(art: Art, region: Area) -> Bool {
+  every probe: Probe {
+    if region.has(probe.point) { art.shade(probe) == Shade.clear() }
+  }
+}
+
+pub spec fn agree_in(first: Art, second: Art, region: Area) -> Bool {
+  every probe: Probe {
+    if region.has(probe.point) { first.shade(probe) == second.shade(probe) }
+  }
+}
+
+// Returns true only if the art is opaque all over the region. It may miss that when several patches
+// share the job.
+pub fn is_solid_over(art: Art, region: Area) -> Bool {
+  claim if result {
+    every probe: Probe {
+      if region.has(probe.point) { art.shade(probe).is_opaque() }
+    }
+  }
+
+  match art {
+    :plate(plate) => are_solid_over(plate.tiles, region)
+    :lettering(_) | :faded(_, _) => false
+    :group(layers) => has_solid_layer(layers, region)
+    :masked(inner, mask) => is_solid_over(inner, region) and is_solid_over(mask, region)
+  }
+}
+
+pub fn has_solid_layer(layers: [Layer], region: Area) -> Bool {
+  claim if result {
+    every probe: Probe {
+      if region.has(probe.point) { painted(layers, probe, Shade.clear()).is_opaque() }
+    }
+  }
+
+  for at, layer in reverse layers {
+    invariant every probe: Probe {
+      if painted(layers[..at], probe, Shade.clear()).is_opaque() {
+        painted(layers, probe, Shade.clear()).is_opaque()
+      }
+    }
+
+    if is_solid_over(layer.art, region) { return true }
+  }
+
+  false
+}
+
+fn are_solid_over(tiles: [Tile], region: Area) -> Bool {
+  claim if result {
+    every probe: Probe {
+      if region.has(probe.point) { tiled(tiles, probe).is_opaque() }
+    }
+  }
+
+  for at, tile in reverse tiles {
+    invariant every probe: Probe {
+      if region.has(probe.point) { tiled(tiles, probe) == tiled(tiles[..at], probe) }
+    }
+
+    if tile.area.overlaps(region) { return tile.area.contains(region) and tile.color.is_opaque() }
+  }
+
+  false
+}
+
+// Returns the art without the parts that are outside the region or hidden there, or none if that
+// leaves nothing.
+pub fn within(art: Art, region: Area) -> Art? {
+  claim if result is some(part) { agree_in(part, art, region) } else { is_clear_in(art, region) }
+
+  match art {
+    :plate(plate) => {
+      tiles = tiles_within(plate.tiles, region)
+      if tiles.is_empty() { none } else { :plate(Plate { tiles }) }
+    }
+    :lettering(lettering) => if lettering.area.overlaps(region) { art } else { none }
+    :group(layers) => {
+      parts = layers_within(layers, region)
+      if parts.is_empty() { none } else { :group(parts) }
+    }
+    :faded(inner, opacity) => :faded(try within(inner, region), opacity)
+    :masked(inner, mask) => {
+      stencil = try within(mask, region)
+      part = try within(inner, region)
+      if is_solid_over(stencil, region) { part } else { :masked(part, stencil) }
+    }
+  }
+}
+
+fn layers_within(layers: [Layer], region: Area) -> List<Layer> {
+  claim every probe: Probe {
+    if region.has(probe.point) {
+      painted(result, probe, Shade.clear()) == painted(layers, probe, Shade.clear())
+    }
+  }
+
+  var parts = List<Layer>()
+  for at, layer in layers {
+    invariant every probe: Probe {
+      if region.has(probe.point) {
+        painted(parts, probe, Shade.clear()) == painted(layers[..at], probe, Shade.clear())
+      }
+    }
+
+    part = within(layer.art, region) else continue
+    if layer.blend == :cover and is_solid_over(part, region) { parts.clear() }
+    parts.push(Layer { art: part, blend: layer.blend })
+  }
+
+  parts
+}
+
+fn tiles_within(tiles: [Tile], region: Area) -> List<Tile> {
+  claim every probe: Probe {
+    if region.has(probe.point) { tiled(result, probe) == tiled(tiles, probe) }
+  }
+
+  var kept = List<Tile>()
+  for at, tile in tiles {
+    invariant every probe: Probe {
+      if region.has(probe.point) { tiled(kept, probe) == tiled(tiles[..at], probe) }
+    }
+
+    if tile.area.overlaps(region) { kept.push(tile) }
+  }
+
+  kept
+}
+
+// Returns true if each tile and each lettering in the art fills the whole region.
+pub fn is_even(art: Art, region: Area) -> Bool {
+  claim if result {
+    every probe: Probe {
+      if region.has(probe.point) {
+        art.shade(probe) == art.shade(Probe { ..probe, point: region.corner() })
+      }
+    }
+  }
+
+  match art {
+    :plate(plate) => plate.tiles.all(tile => tile.area.contains(region))
+    :lettering(lettering) => lettering.area.contains(region)
+    :group(layers) => layers.all(layer => is_even(layer.art, region))
+    :faded(inner, _) => is_even(inner, region)
+    :masked(inner, mask) => is_even(inner, region) and is_even(mask, region)
+  }
+}
+
+// Cuts the region in two, along an edge of the art. The art has to come from `within`, and not be
+// even, or there may be no such edge.
+pub fn halves(art: Art, region: Area) -> (Area, Area) {
+  claim every point: Point {
+    region.has(point) == (result.0.has(point) or result.1.has(point))
+  }
+
+  var areas = List<Area>()
+  add_outlines(art, edit areas)
+  column = median_cut(areas.map(area => (area.left, area.right)), region.left, region.right)
+  row = median_cut(areas.map(area => (area.top, area.bottom)), region.top, region.bottom)
+  if column is some(x) and (row is none or (row is some(y) and x.cost < y.cost)) {
+    return (Area { ..region, right: x.at }, Area { ..region, left: x.at })
+  }
+
+  y = row else panic("art that isn't even has an edge inside the region")
+  (Area { ..region, bottom: y.at }, Area { ..region, top: y.at })
+}
+
+fn add_outlines(art: Art, edit areas: List<Area>) {
+  match art {
+    :plate(plate) => for tile in plate.tiles { areas.push(tile.area) }
+    :lettering(lettering) => areas.push(lettering.area)
+    :group(layers) => for layer in layers { add_outlines(layer.art, edit areas) }
+    :faded(inner, _) => add_outlines(inner, edit areas)
+    :masked(inner, mask) => {
+      add_outlines(inner, edit areas)
+      add_outlines(mask, edit areas)
+    }
+  }
+}
+
+// `cost` is the number of areas that the cut passes through.
+data Cut { at: Int, cost: Int }
+
+// Takes the middle one of the edges between `low` and `high`, which keeps the recursion shallow.
+fn median_cut(spans: [(Int, Int)], low: Int, high: Int) -> Cut? {
+  var edges = List<Int>()
+  for (start, end) in spans {
+    if low < start < high { edges.push(start) }
+    if low < end < high { edges.push(end) }
+  }
+
+  edges.sort()
+  at = try edges.get(edges.size / 2)
+  Cut { at, cost: spans.count(((start, end)) => start < at < end) }
+}
