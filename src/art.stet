@@ -65,6 +65,17 @@ pub spec fn painted(layers: [Layer], probe: Probe, backdrop: Shade) -> Shade {
   last.art.shade(probe).over(painted(layers[..layers.size - 1], probe, backdrop), last.blend)
 }
 
+// Lists each use of a lettering, including those in masks.
+pub fn Art.letterings(self) -> List<Lettering> {
+  match self {
+    :plate(_) => []
+    :lettering(lettering) => [lettering]
+    :group(layers) => layers.flat_map(layer => layer.art.letterings())
+    :faded(art, _) => art.letterings()
+    :masked(art, mask) => art.letterings() + mask.letterings()
+  }
+}
+
 pub fn Art.color_at(self, point: Point, inks: Inks) -> Color {
   claim every channel: Channel {
     result.shade(channel) == @shade(Probe { point, channel, inks })

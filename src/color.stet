@@ -71,6 +71,25 @@ pub fn Color.of_bytes(red: u8, green: u8, blue: u8, alpha: u8) -> Color {
   )
 }
 
+// Returns red, green, blue and alpha, as `of` takes them.
+pub fn Color.parts(self) -> List<Fraction> {
+  if @is_clear() { return List.filled(4, Fraction.of_byte(0)) }
+  [
+    Fraction.of(@red, @alpha),
+    Fraction.of(@green, @alpha),
+    Fraction.of(@blue, @alpha),
+    Fraction.of(@alpha, @whole),
+  ].map(part => part else panic("no channel is above 1"))
+}
+
+// Compares the values, which needn't be in lowest terms.
+pub fn Color.is_same_as(self, other: Color) -> Bool {
+  @alpha.mul(other.whole) == other.alpha.mul(@whole)
+    and Channel.all.all(
+      channel => @tone(channel).mul(other.whole) == other.tone(channel).mul(@whole)
+    )
+}
+
 pub fn Color.is_clear(self) -> Bool {
   claim every channel: Channel { result == (@shade(channel) == Shade.clear()) }
 

@@ -25,6 +25,16 @@ pub fn Fraction.of_byte(byte: u8) -> Fraction {
 
 pub fn Fraction.is_one(self) -> Bool { @numerator == @denominator }
 
+// Returns the number of 255ths that this is, if that's a whole number.
+pub fn Fraction.to_byte(self) -> u8? {
+  (numerator, denominator) = (try @numerator.to_u64(), try @denominator.to_u64())
+  if 255 % denominator == 0 { u8(numerator * (255 / denominator)) } else { none }
+}
+
+pub fn Fraction.text(self) -> Text {
+  if @denominator.to_u64() == 1 { "{@numerator}" } else { "{@numerator}/{@denominator}" }
+}
+
 // Divides by a number that's known to be a factor.
 pub fn divided(number: Nat, factor: Nat) -> Nat {
   claim factor.value() > 0 and result.value() * factor.value() == number.value()
