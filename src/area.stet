@@ -19,6 +19,17 @@ pub fn Area.contains(self, other: Area) -> Bool {
   @left <= other.left and other.right <= @right and @top <= other.top and other.bottom <= @bottom
 }
 
+// Returns the area that the two make, if `next` lies exactly along this one's right or bottom edge.
+pub fn Area.joined_with(self, next: Area) -> Area? {
+  claim if result is some(both) {
+    every point: Point { both.has(point) == (@has(point) or next.has(point)) }
+  }
+
+  is_beside = next.left == @right and next.top == @top and next.bottom == @bottom
+  is_below = next.top == @bottom and next.left == @left and next.right == @right
+  if is_beside or is_below { Area { ..self, right: next.right, bottom: next.bottom } } else { none }
+}
+
 test "areas that only meet at an edge don't overlap" {
   square = Area { left: 0, top: 0, right: 2, bottom: 2 }
   expect square.overlaps(Area { left: 1, top: 1, right: 3, bottom: 3 })

@@ -65,6 +65,36 @@ pub spec fn painted(layers: [Layer], probe: Probe, backdrop: Shade) -> Shade {
   last.art.shade(probe).over(painted(layers[..layers.size - 1], probe, backdrop), last.blend)
 }
 
+// How many times the art draws this lettering, or uses it in a mask.
+pub spec fn Art.uses_of(self, lettering: Lettering) -> Int {
+  claim result >= 0
+
+  match self {
+    :plate(_) => 0
+    :lettering(own) => if own == lettering { 1 } else { 0 }
+    :group(layers) => layers.sum(layer => layer.art.uses_of(lettering))
+    :faded(art, _) => art.uses_of(lettering)
+    :masked(art, mask) => art.uses_of(lettering) + mask.uses_of(lettering)
+  }
+}
+
+pub spec fn Art.is_without_lettering(self) -> Bool {
+  every lettering: Lettering { @uses_of(lettering) == 0 }
+}
+
+// Returns true if the art is the same in every language.
+pub fn Art.is_fixed(self) -> Bool {
+  claim if result { @is_without_lettering() }
+
+  match self {
+    :plate(_) => true
+    :lettering(_) => false
+    :group(layers) => layers.all(layer => layer.art.is_fixed())
+    :faded(art, _) => art.is_fixed()
+    :masked(art, mask) => art.is_fixed() and mask.is_fixed()
+  }
+}
+
 // Lists each use of a lettering, including those in masks.
 pub fn Art.letterings(self) -> List<Lettering> {
   match self {
