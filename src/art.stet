@@ -78,6 +78,14 @@ pub spec fn Art.uses_of(self, lettering: Lettering) -> Int {
   }
 }
 
+pub spec fn uses_in(layers: [Layer], lettering: Lettering) -> Int {
+  layers.sum(layer => layer.art.uses_of(lettering))
+}
+
+pub spec fn same_lettering(first: Art, second: Art) -> Bool {
+  every lettering: Lettering { first.uses_of(lettering) == second.uses_of(lettering) }
+}
+
 pub spec fn Art.is_without_lettering(self) -> Bool {
   every lettering: Lettering { @uses_of(lettering) == 0 }
 }
@@ -92,6 +100,16 @@ pub fn Art.is_fixed(self) -> Bool {
     :group(layers) => layers.all(layer => layer.art.is_fixed())
     :faded(art, _) => art.is_fixed()
     :masked(art, mask) => art.is_fixed() and mask.is_fixed()
+  }
+}
+
+// Counts the layers inside the art, at any depth, including those in masks.
+pub fn Art.layer_count(self) -> Int {
+  match self {
+    :plate(_) | :lettering(_) => 0
+    :group(layers) => layers.sum(layer => 1 + layer.art.layer_count())
+    :faded(art, _) => art.layer_count()
+    :masked(art, mask) => art.layer_count() + mask.layer_count()
   }
 }
 

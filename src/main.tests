@@ -1,5 +1,5 @@
 // These tests run the real main on a simulated machine.
-import server/scenarios { CommandResult, run_command, write_file }
+import server/scenarios { CommandResult, check_all_or_nothing, read_file, run_command, write_file }
 
 const episode = """
   page 100 100
@@ -39,5 +39,51 @@ test "a file that can't be read is refused" with scenarios {
     write_file("bad", "page 9 9\npatch 0 0 0 1 #000000")
     expect run_command("compare bad in")
       == refusal("bad:2:11: a width or a height has to be at least 1")
+  })
+}
+
+test "flatten writes the plates and the steps, and compares both versions" with scenarios {
+  with_tool(() => {
+    expect run_command("flatten in out") == CommandResult {
+      stdout: "before: 3 layers, with 1 for lettering\nafter: 3 layers, with 1 for lettering\n{identical}",
+    }
+
+    expect read_file("out") == """
+      page 100 100
+
+      // from sky
+      plate "plate-1" \{
+        tile 0 0 100 100 #87ceeb
+      }
+
+      // from tree
+      plate "plate-2" \{
+        tile 60 0 40 100 #228b22
+      }
+
+      draw "plate-1"
+      lettering "대사" 10 10 30 20
+      draw "plate-2"
+
+      """
+    expect run_command("compare in out") == CommandResult { stdout: identical }
+  })
+}
+
+test "the episode is never overwritten, and a mistake in it leaves the output alone"
+    with scenarios {
+  with_tool(() => {
+    expect run_command("flatten in ./in")
+      == refusal("./in is the episode itself, so choose another name")
+    write_file("bad", "page")
+    expect run_command("flatten bad in") == refusal("bad:1:5: expected a whole number of pixels")
+    expect read_file("in") == episode
+  })
+}
+
+test "whatever fails, the output is the old one or the new one" with scenarios {
+  with_tool(() => {
+    write_file("out", "page 1 1")
+    check_all_or_nothing("flatten in out")
   })
 }

@@ -1,7 +1,15 @@
+import ./model
+import ./parse
+
 test "a color is written in hex only if that's exact" {
   gray = Color.of_bytes(85, 85, 85, 255)
   expect color(gray) == "#555555"
   expect color(Color.of_bytes(1, 2, 3, 4)) == "#01020304"
   expect color(Color.clear()) == "#00000000"
   expect color(gray.over(Color.of_bytes(85, 0, 255, 255), :multiply)) == "rgba(1/9 0 1/3 1)"
+}
+
+test "what's written reads back with the same pixels" (seed: u64) {
+  scene = model.scene(seed)
+  model.expect_same_picture(scene, parse.episode(episode(parse.episode(scene.source()))))
 }
