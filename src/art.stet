@@ -50,6 +50,8 @@ pub spec fn Art.shade(self, probe: Probe) -> Shade {
 }
 
 pub spec fn tiled(tiles: [Tile], probe: Probe) -> Shade {
+  claim result == Shade.clear() or any tile in tiles { tile.area.has(probe.point) }
+
   last = tiles.last() else return Shade.clear()
   if last.area.has(probe.point) {
     last.color.shade(probe.channel)
@@ -63,6 +65,14 @@ pub spec fn painted(layers: [Layer], probe: Probe, backdrop: Shade) -> Shade {
   if layers.is_empty() { return backdrop }
   last = layers[layers.size - 1]
   last.art.shade(probe).over(painted(layers[..layers.size - 1], probe, backdrop), last.blend)
+}
+
+pub proof fn clear_layers_paint_nothing(layers: [Layer], probe: Probe) {
+  about painted(layers, probe, Shade.clear())
+  claim painted(layers, probe, Shade.clear()) == Shade.clear()
+    or any layer in layers { layer.art.shade(probe) != Shade.clear() }
+
+  if not layers.is_empty() { clear_layers_paint_nothing(layers[..layers.size - 1], probe) }
 }
 
 // How many times the art draws this lettering, or uses it in a mask.

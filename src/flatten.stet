@@ -1,6 +1,7 @@
 // Turns an episode into plates, and the steps that remain for each language.
 import ./area { Area }
 import ./art { Art, Episode, Layer, Lettering, Probe, painted, same_lettering, uses_in }
+import ./merge
 import ./plates
 import ./regions { agree_in }
 import ./shade { Shade }
@@ -25,16 +26,17 @@ fn steps_for(layers: [Layer], region: Area) -> List<Layer> {
 
   claim every lettering: Lettering { uses_in(result, lettering) == uses_in(layers, lettering) }
 
+  runs = merge.merged(layers)
   var steps = List<Layer>()
-  for at, layer in layers {
+  for at, layer in runs {
     invariant every probe: Probe {
       if region.has(probe.point) {
-        painted(steps, probe, Shade.clear()) == painted(layers[..at], probe, Shade.clear())
+        painted(steps, probe, Shade.clear()) == painted(runs[..at], probe, Shade.clear())
       }
     }
 
     invariant every lettering: Lettering {
-      uses_in(steps, lettering) == uses_in(layers[..at], lettering)
+      uses_in(steps, lettering) == uses_in(runs[..at], lettering)
     }
 
     step = baked(layer.art, region)

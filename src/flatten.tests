@@ -41,6 +41,45 @@ test "art that never shows is dropped, but lettering never is" {
   expect steps(`patch "bleed" 100 0 9 9 #ff0000 lettering "OFF" 100 0 9 9 opacity 0`) == "OFF@0"
 }
 
+const paper = `patch "paper" 0 0 100 100 #ffffff`
+const hello = `lettering "HELLO" 10 10 20 20`
+
+test "a fixed layer passes lettering only if it's outside the declared area" {
+  expect steps("{paper} {hello} patch \"tree\" 30 10 9 9 #00ff00") == "[paper tree] HELLO"
+  expect steps("{paper} {hello} patch \"tree\" 29 29 9 9 #00ff00") == "[paper] HELLO [tree]"
+}
+
+test "a fixed layer passes lettering that it overlaps if both multiply" {
+  dusk = `patch "dusk" 0 0 100 100 #8080ff`
+  expect steps("{paper} {hello} multiply {dusk} multiply") == "[paper dusk] HELLO*"
+  expect steps("{paper} {hello} {dusk} multiply") == "[paper] HELLO [dusk]*"
+  expect steps("{paper} {hello} multiply {dusk} opacity 1/2") == "[paper] HELLO* [dusk]"
+}
+
+test "a layer can't pass one that's held up" {
+  expect steps("{paper} {hello} patch \"arm\" 25 25 20 5 #ff0000 patch \"hand\" 44 25 5 5 #00ff00")
+    == "[paper] HELLO [arm hand]"
+}
+
+test "a frame is apart from the lettering inside it" {
+  frame = `group "frame" { patch 9 9 1 22 #000000 patch 30 9 1 22 #000000 }`
+  expect steps("{paper} {hello} {frame}") == "[paper frame] HELLO"
+}
+
+test "what lies over different letterings shares a plate" {
+  second =
+    `patch "room" 0 50 100 50 #cccccc lettering "BYE" 10 60 20 20 patch "cup" 15 65 5 5 #0000ff`
+  expect steps("{paper} {hello} patch \"leaf\" 15 15 5 5 #00ff00 {second}")
+    == "[paper room] HELLO BYE [leaf cup]"
+}
+
+test "shading joins a plate that covers only where that plate is opaque" {
+  (hero, shading) =
+    (`patch "hero" 20 20 30 30 #ff0000`, `patch "shading" 25 25 9 9 #808080 multiply`)
+  expect steps("{paper} {hello} {hero} {shading}") == "[paper] HELLO [hero shading]"
+  expect steps("{paper} {hello} {hero} opacity 99% {shading}") == "[paper] HELLO [hero] [shading]*"
+}
+
 test "the written steps have the model's pixels, and all of the lettering" (seed: u32) {
   for round in 0..10 {
     scene = model.scene(u64(Int(seed) * 10 + round))

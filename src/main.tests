@@ -45,25 +45,20 @@ test "a file that can't be read is refused" with scenarios {
 test "flatten writes the plates and the steps, and compares both versions" with scenarios {
   with_tool(() => {
     expect run_command("flatten in out") == CommandResult {
-      stdout: "before: 3 layers, with 1 for lettering\nafter: 3 layers, with 1 for lettering\n{identical}",
+      stdout: "before: 3 layers, with 1 for lettering\nafter: 2 layers, with 1 for lettering\n{identical}",
     }
 
     expect read_file("out") == """
       page 100 100
 
-      // from sky
+      // from sky, tree
       plate "plate-1" \{
-        tile 0 0 100 100 #87ceeb
-      }
-
-      // from tree
-      plate "plate-2" \{
+        tile 0 0 60 100 #87ceeb
         tile 60 0 40 100 #228b22
       }
 
       draw "plate-1"
       lettering "대사" 10 10 30 20
-      draw "plate-2"
 
       """
     expect run_command("compare in out") == CommandResult { stdout: identical }

@@ -1,0 +1,156 @@
+// Reorders a stack so that fixed layers come together, and groups each run of them for baking.
+part proofs/merge
+
+import ./art { Layer, Lettering, Probe, painted, same_lettering, uses_in }
+import ./overlap { are_apart, lies_on_solid, never_meet }
+import ./shade { Blend, Shade }
+
+// Two layers may trade places only if their blending allows it, or they don't overlap.
+spec fn may_trade(lower: Layer, upper: Layer) -> Bool {
+  (lower.blend == :multiply and upper.blend == :multiply) or never_meet(upper.art, lower.art)
+}
+
+// Drawing the layers one by one does the same as drawing their group with this blend.
+pub spec fn act_as_one(layers: [Layer], blend: Blend) -> Bool {
+  every probe: Probe {
+    every backdrop: Shade {
+      painted(layers, probe, backdrop)
+        == painted(layers, probe, Shade.clear()).over(backdrop, blend)
+    }
+  }
+}
+
+// Returns true if layers that act as one still do with `next` on top. Shading that multiplies can
+// join layers that cover, if they hide the backdrop from it.
+pub fn can_join(layers: [Layer], next: Layer, blend: Blend) -> Bool {
+  claim if result and act_as_one(layers, blend) { act_as_one(layers + [next], blend) }
+
+  if next.blend == blend {
+    proof like_layer_joins(layers, next)
+    return true
+  }
+
+  blend == :cover and lies_on_solid(next.art, layers)
+}
+
+// Each layer goes in the earliest run that it can reach. So lettering sinks too, which lets the
+// fixed layers that are left above it share a plate.
+pub fn merged(take layers: List<Layer>) -> List<Layer> {
+  claim every probe: Probe {
+    painted(result, probe, Shade.clear()) == painted(old layers, probe, Shade.clear())
+  }
+
+  claim same_lettering(:group(result), :group(old layers))
+
+  Split { run: base, rest: above } = take gather(layers, :base)
+  var steps = List<Layer>(), rest = above
+  if not base.is_empty() { steps.push(Layer { art: :group(base), blend: :cover }) }
+  while rest.first() is some(lowest) {
+    invariant every probe: Probe {
+      painted(rest, probe, painted(steps, probe, Shade.clear()))
+        == painted(old layers, probe, Shade.clear())
+    }
+
+    invariant every lettering: Lettering {
+      uses_in(steps, lettering) + uses_in(rest, lettering) == uses_in(old layers, lettering)
+    }
+
+    kind: Run = if lowest.art.is_fixed() { :plate(lowest.blend) } else { :lettering }
+    split = gather(rest, kind)
+    if kind is :plate(blend) {
+      steps.push(Layer { art: :group(take split.run), blend })
+    } else {
+      proof stacks_add(steps, split.run)
+      steps.append(take split.run)
+    }
+
+    rest = take split.rest
+  }
+
+  steps
+}
+
+// The base has nothing below it, so it can take fixed layers whatever their blends.
+type Run = base | plate(Blend) | lettering
+
+// A stack in two parts, with the run below the rest.
+type Split { run: List<Layer> = [], rest: List<Layer> = [] }
+
+// Moves each layer that suits this kind of run to the bottom, if it can get there.
+fn gather(take layers: List<Layer>, kind: Run) -> Split {
+  claim every probe: Probe {
+    every backdrop: Shade {
+      painted(result.rest, probe, painted(result.run, probe, backdrop))
+        == painted(old layers, probe, backdrop)
+    }
+  }
+
+  claim every lettering: Lettering {
+    uses_in(result.run, lettering) + uses_in(result.rest, lettering)
+      == uses_in(old layers, lettering)
+  }
+
+  claim if kind is :plate(blend) { act_as_one(result.run, blend) }
+
+  var split = Split {}
+  for at, layer in take layers {
+    invariant every probe: Probe {
+      every backdrop: Shade {
+        painted(split.rest, probe, painted(split.run, probe, backdrop))
+          == painted((old layers)[..at], probe, backdrop)
+      }
+    }
+
+    invariant every lettering: Lettering {
+      uses_in(split.run, lettering) + uses_in(split.rest, lettering)
+        == uses_in((old layers)[..at], lettering)
+    }
+
+    invariant if kind is :plate(blend) { act_as_one(split.run, blend) }
+
+    if layer.art.is_fixed() == (kind != :lettering)
+        and can_pass(layer, split.rest)
+        and (if kind is :plate(blend) { can_join(split.run, layer, blend) } else { true }) {
+      split.sink(layer)
+    } else {
+      split.rest.push(layer)
+    }
+  }
+
+  split
+}
+
+fn can_pass(layer: Layer, others: [Layer]) -> Bool {
+  claim if result {
+    every other in others { may_trade(other, layer) }
+  }
+
+  // What's in the way is usually close by in the stack, so the search starts at the top.
+  others.find_last_where(other => {
+    not (layer.blend == :multiply and other.blend == :multiply)
+      and not are_apart(layer.art, other.art)
+  }) is none
+}
+
+// Puts a layer that was above the rest below them. Nothing else changes the order of layers.
+fn Split.sink(edit self, take layer: Layer) {
+  proved require every other in @rest { may_trade(other, layer) }
+  claim @run == old @run + [old layer] and @rest == old @rest
+  claim every probe: Probe {
+    every backdrop: Shade {
+      painted(@rest, probe, painted(@run, probe, backdrop))
+        == painted(@rest + [old layer], probe, painted(old @run, probe, backdrop))
+    }
+  }
+
+  prove every probe: Probe {
+    every backdrop: Shade {
+      painted(@rest, probe, layer.art.shade(probe).over(backdrop, layer.blend))
+        == layer.art.shade(probe).over(painted(@rest, probe, backdrop), layer.blend)
+    }
+  } by {
+    layer_passes(layer, @rest, probe, backdrop)
+  }
+
+  @run.push(layer)
+}
