@@ -5,6 +5,7 @@ import ./merge
 import ./plates
 import ./regions { agree_in }
 import ./shade { Shade }
+import ./ungroup { ungrouped }
 
 pub fn flatten(episode: Episode) -> Episode {
   // Each pixel of the page is exactly as it was, whatever the lettering.
@@ -14,7 +15,7 @@ pub fn flatten(episode: Episode) -> Episode {
   // Each lettering is still a step of its own, with its name and its area, as often as it was.
   claim same_lettering(:group(result.layers), :group(episode.layers))
 
-  Episode { page: episode.page, layers: steps_for(episode.layers, episode.page) }
+  Episode { page: episode.page, layers: steps_for(ungrouped(episode.layers), episode.page) }
 }
 
 fn steps_for(layers: [Layer], region: Area) -> List<Layer> {

@@ -80,6 +80,36 @@ test "shading joins a plate that covers only where that plate is opaque" {
   expect steps("{paper} {hello} {hero} opacity 99% {shading}") == "[paper] HELLO [hero] [shading]*"
 }
 
+const room = `patch "room" 0 0 50 50 #cccccc`
+
+fn grouped(settings: Str, layers: Str) -> Text { "group {settings} \{ {layers} }" }
+
+test "a plain group is opened, however deep it is" {
+  expect steps("{paper} {grouped("", grouped("", "{room} {hello}"))}") == "[paper room] HELLO"
+}
+
+test "a faded group stays, with its own plates" {
+  expect steps("{paper} {grouped("opacity 1/2", "{room} {hello} patch \"cup\" 40 0 5 5 #0000ff")}")
+    == "[paper] ([room cup] HELLO)@1/2"
+}
+
+test "lettering that multiplies leaves its group only if it lies on opaque art, or on nothing" {
+  expect steps("{paper} {grouped("", "{room} {hello} multiply")}") == "[paper room] HELLO*"
+  expect steps("{paper} {grouped("", "{hello} multiply")}") == "[paper] HELLO"
+  expect steps("{paper} {grouped("", "{room} opacity 1/2 {hello} multiply")}")
+    == "[paper] ([room] HELLO*)"
+}
+
+test "a group that multiplies is opened only if nothing in it covers anything" {
+  expect steps("{paper} {grouped("multiply", "{room} {hello} multiply")}") == "[paper room] HELLO*"
+  expect steps("{paper} {grouped("multiply", "{room} {hello}")}") == "[paper] ([room] HELLO)*"
+}
+
+test "shading among a group's fixed layers doesn't keep it closed" {
+  shading = `patch "shading" 40 40 20 20 #808080 multiply`
+  expect steps("{paper} {grouped("", "{room} {shading} {hello}")}") == "[paper room shading] HELLO"
+}
+
 test "the written steps have the model's pixels, and all of the lettering" (seed: u32) {
   for round in 0..10 {
     scene = model.scene(u64(Int(seed) * 10 + round))

@@ -1,6 +1,6 @@
 part of merge
 
-proof fn like_layer_joins(layers: [Layer], next: Layer) {
+pub proof fn like_layer_joins(layers: [Layer], next: Layer) {
   claim if act_as_one(layers, next.blend) { act_as_one(layers + [next], next.blend) }
 
   prove every probe: Probe {
@@ -35,7 +35,7 @@ proof fn layer_passes(layer: Layer, others: [Layer], probe: Probe, backdrop: Sha
   }
 }
 
-proof fn stacks_add(lower: [Layer], upper: [Layer]) {
+pub proof fn stacks_add(lower: [Layer], upper: [Layer]) {
   claim every probe: Probe {
     painted(lower + upper, probe, Shade.clear())
       == painted(upper, probe, painted(lower, probe, Shade.clear()))
