@@ -110,6 +110,28 @@ test "shading among a group's fixed layers doesn't keep it closed" {
   expect steps("{paper} {grouped("", "{room} {shading} {hello}")}") == "[paper room shading] HELLO"
 }
 
+fn panel(color: Str, layers: Str) -> Text {
+  grouped("mask \{ patch \"edge\" 0 0 40 40 {color} }", layers)
+}
+
+test "a panel's outline is baked into its art, and stays only on lettering that crosses it" {
+  bang = `lettering "BANG" 30 30 20 20 multiply`
+  expect steps("{paper} {panel("#000000", "{room} {hello} {bang}")}")
+    == "[paper room] HELLO BANG&[edge]*"
+}
+
+test "art that a panel cuts off isn't in the way" {
+  outside = `lettering "OUTSIDE" 40 0 9 9`
+  expect steps("{paper} {outside} {panel("#000000", "{room} {hello}")}")
+    == "[paper room] OUTSIDE HELLO"
+}
+
+test "a soft mask, or one with lettering, stays on its whole group" {
+  expect steps("{paper} {panel("#000000fe", "{room} {hello}")}") == "[paper] ([room] HELLO)&[edge]"
+  expect steps(grouped(`mask { lettering "BANG" 0 0 40 40 }`, "{room} {hello}"))
+    == "([room] HELLO)&BANG"
+}
+
 test "the written steps have the model's pixels, and all of the lettering" (seed: u32) {
   for round in 0..10 {
     scene = model.scene(u64(Int(seed) * 10 + round))

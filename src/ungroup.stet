@@ -1,8 +1,8 @@
 // Opens each group whose layers can be drawn straight onto what's below it, so that its fixed art
 // can merge with art from other groups.
-import ./art { Art, Layer, Lettering, Probe, painted, same_lettering, uses_in }
+import ./art { Art, Layer, Lettering, Probe, Tile, painted, same_lettering, tiled, uses_in }
 import ./merge { act_as_one, can_join, merged }
-import ./overlap { are_apart }
+import ./overlap { are_apart, lies_on_solid }
 import ./shade { Blend, Shade }
 
 spec fn same_picture(first: Art, second: Art) -> Bool {
@@ -60,10 +60,91 @@ fn ungrouped_inside(art: Art) -> Art {
 fn opened(art: Art, blend: Blend) -> List<Layer>? {
   claim if result is some(layers) { stand_for(layers, art, blend) }
 
-  :group(layers) = art else return none
+  match art {
+    // Separate layers move more freely, but merging first settles the blends among the fixed ones.
+    :group(layers) => loosened(layers, blend) else loosened(merged(layers), blend)
+    :masked(:group(layers), mask) if not art.is_fixed() and is_stencil(mask) => {
+      loosened(clipped(merged(layers), mask), blend)
+    }
+    else => none
+  }
+}
 
-  // Separate layers move more freely, but merging first settles the blends among the fixed ones.
-  loosened(layers, blend) else loosened(merged(layers), blend)
+spec fn is_hard(shade: Shade) -> Bool { shade == Shade.clear() or shade.is_opaque() }
+
+spec fn is_all_or_nothing(mask: Art) -> Bool {
+  every probe: Probe { is_hard(mask.shade(probe)) }
+}
+
+// A stencil is a fixed mask with no soft pixels, such as a panel's outline. Only that can be
+// applied to each of a group's layers in place of the whole.
+fn is_stencil(mask: Art) -> Bool {
+  claim if result { is_all_or_nothing(mask) }
+  claim if result { mask.is_without_lettering() }
+
+  match mask {
+    :plate(plate) => are_opaque(plate.tiles)
+    :lettering(_) | :faded(_, _) => false
+    :group(layers) => {
+      for at, layer in layers {
+        invariant every probe: Probe { is_hard(painted(layers[..at], probe, Shade.clear())) }
+        invariant every lettering: Lettering { uses_in(layers[..at], lettering) == 0 }
+
+        if not is_stencil(layer.art) { return false }
+      }
+
+      true
+    }
+    :masked(inner, outer) => is_stencil(inner) and is_stencil(outer)
+  }
+}
+
+fn are_opaque(tiles: [Tile]) -> Bool {
+  claim if result {
+    every probe: Probe { is_hard(tiled(tiles, probe)) }
+  }
+
+  for at, tile in tiles {
+    invariant every probe: Probe { is_hard(tiled(tiles[..at], probe)) }
+
+    if not tile.color.is_opaque() { return false }
+  }
+
+  true
+}
+
+// Applies the stencil to each layer that reaches outside it.
+fn clipped(layers: [Layer], stencil: Art) -> List<Layer> {
+  proved require is_all_or_nothing(stencil) and stencil.is_without_lettering()
+  claim every probe: Probe {
+    painted(result, probe, Shade.clear())
+      == painted(layers, probe, Shade.clear()).through(stencil.shade(probe))
+  }
+
+  claim every lettering: Lettering { uses_in(result, lettering) == uses_in(layers, lettering) }
+
+  opening = [Layer { art: stencil, blend: :cover }]
+  var cut = List<Layer>()
+  for at, layer in layers {
+    invariant every probe: Probe {
+      painted(cut, probe, Shade.clear())
+        == painted(layers[..at], probe, Shade.clear()).through(stencil.shade(probe))
+    }
+
+    invariant every lettering: Lettering {
+      uses_in(cut, lettering) == uses_in(layers[..at], lettering)
+    }
+
+    art: Art = if lies_on_solid(layer.art, opening) {
+      layer.art
+    } else {
+      :masked(layer.art, copy stencil)
+    }
+
+    cut.push(Layer { art, blend: layer.blend })
+  }
+
+  cut
 }
 
 // Returns the layers of a group as they'd be drawn without it, if each of them allows that.
