@@ -108,6 +108,10 @@ pub fn Color.over(self, below: Color, blend: Blend) -> Color {
     result.shade(channel) == @shade(channel).over(below.shade(channel), blend)
   }
 
+  // Most blends have a clear side, and these save their arithmetic.
+  if below.is_clear() { return self }
+  if @is_clear() { return below }
+
   alpha = @alpha.mul(below.whole).add(@gap().mul(below.alpha))
   whole = @whole.mul(below.whole)
   prove every channel: Channel {

@@ -108,13 +108,13 @@ fn gather(take layers: List<Layer>, kind: Run) -> Split {
 
     invariant if kind is :plate(blend) { act_as_one(split.run, blend) }
 
-    if layer.art.is_fixed() == (kind != :lettering)
-        and can_pass(layer, split.rest)
-        and (if kind is :plate(blend) { can_join(split.run, layer, blend) } else { true }) {
-      split.sink(layer)
-    } else {
-      split.rest.push(layer)
+    suits = match kind {
+      :base => layer.art.is_fixed()
+      :plate(blend) => layer.art.is_fixed() and can_join(split.run, layer, blend)
+      :lettering => not layer.art.is_fixed()
     }
+
+    if suits and can_pass(layer, split.rest) { split.sink(layer) } else { split.rest.push(layer) }
   }
 
   split
