@@ -142,3 +142,22 @@ test "the written steps have the model's pixels, and all of the lettering" (seed
       == Art.group(original.layers).letterings().sorted_by(lettering => lettering.name[..])
   }
 }
+
+fn nesting(text: Str) -> Int {
+  var depth = 0, deepest = 0
+  for byte in text.bytes {
+    if byte == '{' { depth += 1 }
+    if byte == '}' { depth -= 1 }
+    deepest = max(deepest, depth)
+  }
+
+  deepest
+}
+
+// Otherwise an episode at the parser's limit would flatten to one that can't be read.
+test "the steps are nested no deeper than the episode, apart from a plate's own braces" (
+  seed: u64,
+) {
+  source = model.scene(seed).source()
+  expect nesting(write.episode(flatten(parse.episode(source)))) <= max(nesting(source), 1)
+}

@@ -82,3 +82,17 @@ test "whatever fails, the output is the old one or the new one" with scenarios {
     check_all_or_nothing("flatten in out")
   })
 }
+
+const rooftop: [u8] = embed "../examples/rooftop.comic"
+
+test "the README's example flattens, and so does its output" with scenarios {
+  with_tool(() => {
+    write_file("rooftop", rooftop)
+    after = "after: 7 layers, with 3 for lettering\n{identical}"
+    expect run_command("flatten rooftop flat")
+      == CommandResult { stdout: "before: 20 layers, with 3 for lettering\n{after}" }
+    expect run_command("flatten flat again")
+      == CommandResult { stdout: "before: 7 layers, with 3 for lettering\n{after}" }
+    expect run_command("compare rooftop again") == CommandResult { stdout: identical }
+  })
+}

@@ -25,6 +25,12 @@ expect_text out identical
 expect_exit 1 "$PROGRAM" compare small taller
 expect_text out 'different: pixel 0 5'
 
+expect_exit 0 "$PROGRAM" flatten small flat
+expect_text flat 'lettering "a" 0 0 5 5'
+ln -s small link
+expect_exit 2 "$PROGRAM" flatten small link
+expect_text err 'is the episode itself'
+
 expect_exit 2 "$PROGRAM" compare small missing
 expect_text err 'no such file or folder'
 

@@ -1,0 +1,48 @@
+#!/bin/sh
+# Runs a long episode, the deepest nesting and the largest page through the built program.
+set -eu
+
+# Flattens standard input, and expects this many layers to be left.
+expect_layers() {
+  cat > episode
+  "$PROGRAM" flatten episode flat > report
+  grep -q "^after: $1 layer" report && grep -q '^identical' report || { cat report; exit 1; }
+}
+
+# 200 clipped panels of 50 patches and 3 letterings each, with a leaf over each panel's first
+# lettering. That leaves the 600 letterings between two plates.
+awk 'BEGIN {
+  print "page 800 200000 patch 0 0 800 200000 #ffffff"
+  for (panel = 0; panel < 200; panel++) {
+    y = panel * 1000
+    print "group mask { patch 20", y + 20, "760 900 #000000 } {"
+    print "patch 0", y, "800 1000 #aabbcc"
+    for (i = 0; i < 48; i++) {
+      n = panel * 48 + i
+      printf "patch %d %d %d %d #%06x %s\n", n * 37 % 800, y + n * 91 % 900, 5 + n * 13 % 200,
+        5 + n * 29 % 200, n * 1741 % 16777216, i % 4 ? "" : "multiply opacity 1/3"
+    }
+    for (i = 0; i < 3; i++) {
+      printf "lettering \"%d-%d\" 50 %d 300 150 %s\n", panel, i, y + 50 + i * 250, i == 2 ? "multiply" : ""
+    }
+    print "patch 300", y + 100, "100 50 #22aa2280 }"
+  }
+}' | expect_layers 602
+
+# None of these groups can be opened.
+awk 'BEGIN {
+  print "page 9 9"
+  for (i = 0; i < 1000; i++) print "group opacity 2/3 { patch 0 0 5 5 #ff000080"
+  print "lettering \"a\" 1 1 5 5 multiply"
+  for (i = 0; i < 1000; i++) print "}"
+}' | expect_layers 2,001
+
+# The plate's fractions have thousands of digits, and have to read back.
+awk 'BEGIN {
+  print "page 9 9"
+  for (i = 0; i < 5000; i++) printf "patch 0 0 5 5 #%06x81\n", i
+}' | expect_layers 1
+
+most=9223372036854775807
+echo "page $most $most patch -1 -1 $most $most #ff0000 patch 0 0 $most 1 #0000ff
+  lettering \"a\" 9223372036854775805 9223372036854775805 2 2" | expect_layers 2
