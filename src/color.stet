@@ -117,8 +117,6 @@ pub fn Color.over(self, below: Color, blend: Blend) -> Color {
   prove every channel: Channel {
     @terms(channel).over(below.terms(channel), blend).alpha == alpha.value()
       and @terms(channel).over(below.terms(channel), blend).whole == whole.value()
-  } by {
-    unfold @terms(channel).over(below.terms(channel), blend)
   }
 
   mixed = Color {
@@ -142,7 +140,6 @@ pub fn Color.over(self, below: Color, blend: Blend) -> Color {
 fn Color.tone_over(self, below: Color, channel: Channel, blend: Blend) -> Nat {
   claim result.value() == @terms(channel).over(below.terms(channel), blend).tone
 
-  proof unfold @terms(channel).over(below.terms(channel), blend)
   own_tone = match blend {
     :cover => @tone(channel).mul(below.whole)
     :multiply => @tone(channel).mul(below.gap().add(below.tone(channel)))
@@ -183,7 +180,6 @@ pub fn Color.through(self, mask: Color) -> Color {
   prove every channel: Channel {
     shown.shade(channel) == @shade(channel).through(mask.shade(channel))
   } by {
-    unfold @terms(channel).through(mask.terms(channel))
     shade.through_of_lowest(@terms(channel), mask.terms(channel))
   }
 

@@ -6,8 +6,6 @@ pub proof fn clear_is_neutral(top: Shade, below: Shade, blend: Blend) {
   about top.over(below, blend)
   claim if top == Shade.clear() { top.over(below, blend) == below }
   claim if below == Shade.clear() { top.over(below, blend) == top }
-
-  unfold top.terms.over(below.terms, blend)
 }
 
 // Two layers with the same blend can be merged before the backdrop is known.
@@ -23,12 +21,6 @@ pub proof fn like_blends_merge(top: Shade, middle: Shade, below: Shade, blend: B
 
 proof fn terms_merge(a: Terms, b: Terms, c: Terms, blend: Blend) {
   claim a.over(b, blend).over(c, blend) == a.over(b.over(c, blend), blend)
-
-  cases blend
-  unfold a.over(b, blend)
-  unfold b.over(c, blend)
-  unfold a.over(b, blend).over(c, blend)
-  unfold a.over(b.over(c, blend), blend)
 }
 
 // Two layers that multiply can be drawn in either order.
@@ -36,9 +28,9 @@ pub proof fn multiplies_commute(first: Shade, second: Shade, below: Shade) {
   claim first.over(second.over(below, :multiply), :multiply)
     == second.over(first.over(below, :multiply), :multiply)
 
-  unfold first.terms.over(second.terms, :multiply)
-  unfold second.terms.over(first.terms, :multiply)
   prove first.over(second, :multiply) == second.over(first, :multiply)
+
+  // Either order can be merged before it meets the backdrop.
   like_blends_merge(first, second, below, :multiply)
   like_blends_merge(second, first, below, :multiply)
 }
@@ -47,27 +39,17 @@ pub proof fn opaque_hides(top: Shade, below: Shade) {
   about top.over(below, :cover)
   claim if top.is_opaque() { top.over(below, :cover) == top }
 
-  if top.is_opaque() {
-    unfold top.terms.over(below.terms, :cover)
-    prove top.terms.over(below.terms, :cover) == top.terms.times(below.terms.whole)
-    scale_is_ignored(top.terms, below.terms.whole)
-  }
+  if top.is_opaque() { scale_is_ignored(top.terms, below.terms.whole) }
 }
 
 pub proof fn opaque_stays(top: Shade, below: Shade, blend: Blend) {
   about top.over(below, blend)
   claim if top.is_opaque() or below.is_opaque() { top.over(below, blend).is_opaque() }
-
-  unfold top.terms.over(below.terms, blend)
-  unfold top.over(below, blend)
 }
 
 pub proof fn clear_masks(color: Shade, mask: Shade) {
   about color.through(mask)
   claim if color == Shade.clear() or mask == Shade.clear() { color.through(mask) == Shade.clear() }
-
-  unfold color.terms.through(mask.terms)
-  scale_is_ignored(Shade.clear().terms, color.terms.whole * mask.terms.whole)
 }
 
 pub proof fn opaque_mask_shows_all(color: Shade, mask: Shade) {
@@ -75,7 +57,6 @@ pub proof fn opaque_mask_shows_all(color: Shade, mask: Shade) {
   claim if mask.is_opaque() { color.through(mask) == color }
 
   if mask.is_opaque() {
-    unfold color.terms.through(mask.terms)
     prove color.terms.through(mask.terms) == color.terms.times(mask.terms.whole)
     scale_is_ignored(color.terms, mask.terms.whole)
   }

@@ -94,19 +94,13 @@ fn gather(take layers: List<Layer>, kind: Run) -> Split {
 
   var split = Split {}
   for at, layer in take layers {
+    // The run and then the rest paint what the layers so far did.
     invariant every probe: Probe {
       every backdrop: Shade {
         painted(split.rest, probe, painted(split.run, probe, backdrop))
           == painted((old layers)[..at], probe, backdrop)
       }
     }
-
-    invariant every lettering: Lettering {
-      uses_in(split.run, lettering) + uses_in(split.rest, lettering)
-        == uses_in((old layers)[..at], lettering)
-    }
-
-    invariant if kind is :plate(blend) { act_as_one(split.run, blend) }
 
     suits = match kind {
       :base => layer.art.is_fixed()

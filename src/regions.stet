@@ -60,11 +60,7 @@ fn are_solid_over(tiles: [Tile], region: Area) -> Bool {
     }
   }
 
-  for at, tile in reverse tiles {
-    invariant every probe: Probe {
-      if region.has(probe.point) { tiled(tiles, probe) == tiled(tiles[..at], probe) }
-    }
-
+  for tile in reverse tiles {
     if tile.area.overlaps(region) { return tile.area.contains(region) and tile.color.is_opaque() }
   }
 
@@ -103,13 +99,7 @@ fn layers_within(layers: [Layer], region: Area) -> List<Layer> {
   }
 
   var parts = List<Layer>()
-  for at, layer in layers {
-    invariant every probe: Probe {
-      if region.has(probe.point) {
-        painted(parts, probe, Shade.clear()) == painted(layers[..at], probe, Shade.clear())
-      }
-    }
-
+  for layer in layers {
     part = within(layer.art, region) else continue
     if layer.blend == :cover and is_solid_over(part, region) { parts.clear() }
     parts.push(Layer { art: part, blend: layer.blend })
@@ -124,11 +114,7 @@ fn tiles_within(tiles: [Tile], region: Area) -> List<Tile> {
   }
 
   var kept = List<Tile>()
-  for at, tile in tiles {
-    invariant every probe: Probe {
-      if region.has(probe.point) { tiled(kept, probe) == tiled(tiles[..at], probe) }
-    }
-
+  for tile in tiles {
     if tile.area.overlaps(region) { kept.push(tile) }
   }
 

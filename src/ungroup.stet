@@ -29,10 +29,6 @@ pub fn ungrouped(layers: [Layer]) -> List<Layer> {
       painted(stack, probe, Shade.clear()) == painted(layers[..at], probe, Shade.clear())
     }
 
-    invariant every lettering: Lettering {
-      uses_in(stack, lettering) == uses_in(layers[..at], lettering)
-    }
-
     art = ungrouped_inside(layer.art)
     if opened(art, layer.blend) is some(inner) {
       proof merge.stacks_add(stack, inner)
@@ -88,7 +84,6 @@ fn is_stencil(mask: Art) -> Bool {
     :group(layers) => {
       for at, layer in layers {
         invariant every probe: Probe { is_hard(painted(layers[..at], probe, Shade.clear())) }
-        invariant every lettering: Lettering { uses_in(layers[..at], lettering) == 0 }
 
         if not is_stencil(layer.art) { return false }
       }
@@ -104,9 +99,7 @@ fn are_opaque(tiles: [Tile]) -> Bool {
     every probe: Probe { is_hard(tiled(tiles, probe)) }
   }
 
-  for at, tile in tiles {
-    invariant every probe: Probe { is_hard(tiled(tiles[..at], probe)) }
-
+  for tile in tiles {
     if not tile.color.is_opaque() { return false }
   }
 
@@ -126,11 +119,6 @@ fn clipped(layers: [Layer], stencil: Art) -> List<Layer> {
   opening = [Layer { art: stencil, blend: :cover }]
   var cut = List<Layer>()
   for at, layer in layers {
-    invariant every probe: Probe {
-      painted(cut, probe, Shade.clear())
-        == painted(layers[..at], probe, Shade.clear()).through(stencil.shade(probe))
-    }
-
     invariant every lettering: Lettering {
       uses_in(cut, lettering) == uses_in(layers[..at], lettering)
     }
@@ -153,7 +141,6 @@ fn loosened(layers: [Layer], blend: Blend) -> List<Layer>? {
 
   var loose = List<Layer>()
   for at, layer in layers {
-    invariant act_as_one(loose, blend)
     invariant every probe: Probe {
       painted(loose, probe, Shade.clear()) == painted(layers[..at], probe, Shade.clear())
     }

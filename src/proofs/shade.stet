@@ -6,10 +6,7 @@ proof fn gcd_scales(a: Int, b: Int, factor: Int) {
   decreases b
   claim gcd(factor * a, factor * b) == factor * gcd(a, b)
 
-  if b > 0 {
-    division_is_unique(factor * a, factor * b, a / b, factor * (a % b))
-    gcd_scales(b, a % b, factor)
-  }
+  if b > 0 { gcd_scales(b, a % b, factor) }
 }
 
 proof fn gcd_divides(a: Int, b: Int) {
@@ -17,29 +14,14 @@ proof fn gcd_divides(a: Int, b: Int) {
   decreases b
   claim a % gcd(a, b) == 0 and b % gcd(a, b) == 0
 
-  if b > 0 {
-    gcd_divides(b, a % b)
-    divisor = gcd(a, b)
-    division_is_unique(a, divisor, a / b * (b / divisor) + a % b / divisor, 0)
-  }
-}
-
-proof fn divides_a_multiple(divisor: Int, middle: Int, multiple: Int) {
-  require divisor > 0, middle > 0, multiple >= 0, middle % divisor == 0, multiple % middle == 0
-  claim multiple % divisor == 0
-
-  division_is_unique(multiple, divisor, multiple / middle * (middle / divisor), 0)
+  if b > 0 { gcd_divides(b, a % b) }
 }
 
 proof fn factor_divides(terms: Terms) {
   spec factor = common_factor(terms)
   claim terms.tone % factor == 0 and terms.alpha % factor == 0 and terms.whole % factor == 0
 
-  middle = gcd(terms.alpha, terms.whole)
   gcd_divides(terms.alpha, terms.whole)
-  gcd_divides(terms.tone, middle)
-  divides_a_multiple(factor, middle, terms.alpha)
-  divides_a_multiple(factor, middle, terms.whole)
 }
 
 proof fn factor_scales(terms: Terms, factor: Int) {
@@ -73,9 +55,6 @@ pub proof fn scale_is_ignored(terms: Terms, factor: Int) {
 proof fn over_scales(top: Terms, below: Terms, blend: Blend, j: Int, k: Int) {
   require j > 0, k > 0
   claim top.times(j).over(below.times(k), blend) == top.over(below, blend).times(j * k)
-
-  unfold top.times(j).over(below.times(k), blend)
-  unfold top.over(below, blend)
 }
 
 pub proof fn over_of_lowest(top: Terms, below: Terms, blend: Blend) {
@@ -84,15 +63,11 @@ pub proof fn over_of_lowest(top: Terms, below: Terms, blend: Blend) {
   (j, k) = (common_factor(top), common_factor(below))
   over_scales(top.lowest().terms, below.lowest().terms, blend, j, k)
   scale_is_ignored(top.lowest().terms.over(below.lowest().terms, blend), j * k)
-  unfold top.lowest().over(below.lowest(), blend)
 }
 
 proof fn through_scales(terms: Terms, mask: Terms, j: Int, k: Int) {
   require j > 0, k > 0
   claim terms.times(j).through(mask.times(k)) == terms.through(mask).times(j * k)
-
-  unfold terms.times(j).through(mask.times(k))
-  unfold terms.through(mask)
 }
 
 pub proof fn through_of_lowest(terms: Terms, mask: Terms) {
@@ -101,5 +76,4 @@ pub proof fn through_of_lowest(terms: Terms, mask: Terms) {
   (j, k) = (common_factor(terms), common_factor(mask))
   through_scales(terms.lowest().terms, mask.lowest().terms, j, k)
   scale_is_ignored(terms.lowest().terms.through(mask.lowest().terms), j * k)
-  unfold terms.lowest().through(mask.lowest())
 }
