@@ -15,3 +15,16 @@
 3. Lettering is never baked into a plate, and never lost: all of it is still there to translate.
 4. When two versions are reported to be identical, no pixel differed with the made-up lettering.
 5. The episode's own file is never overwritten, and a failed run leaves no half-written output.
+
+## Other rules
+- Art may reach off the page, and plates are cropped to it. A plate with nothing to show isn't drawn.
+- Lettering is kept even if it can never show. It counts as overlapping all of its declared area.
+- A lettering's name may be used again, say for a shadow or a mask, but only with the same area. It
+  stands for the same image each time.
+- A patch with no name is listed under the name of the nearest group that has one. Groups that
+  remain in the output lose their names, and the episode's comments aren't carried over.
+- Where the tiles of a hand-written plate overlap, the later one replaces the earlier.
+- Groups and masks nest at most 1,000 deep, so that the stack can't overflow. Edges fit in 64 bits.
+- The made-up images are the same on every run. `compare` goes by the page's size and its pixels, so
+  it ignores lettering that never shows.
+- An existing OUT is replaced, unless it's the episode's own file.
