@@ -84,9 +84,17 @@ pub fn Color.parts(self) -> List<Fraction> {
 
 // Compares the values, which needn't be in lowest terms.
 pub fn Color.is_same_as(self, other: Color) -> Bool {
-  @alpha.mul(other.whole) == other.alpha.mul(@whole)
+  claim result == every channel: Channel { @shade(channel) == other.shade(channel) }
+
+  prove every channel: Channel {
+    (@shade(channel) == other.shade(channel)) == @terms(channel).has_ratios_of(other.terms(channel))
+  } by {
+    shade.same_ratios_are_one_shade(@terms(channel), other.terms(channel))
+  }
+
+  @alpha.mul(other.whole).compare(other.alpha.mul(@whole)) == 0
     and Channel.all.all(
-      channel => @tone(channel).mul(other.whole) == other.tone(channel).mul(@whole)
+      channel => @tone(channel).mul(other.whole).compare(other.tone(channel).mul(@whole)) == 0
     )
 }
 

@@ -33,3 +33,20 @@ test "a hundred faint layers are never rounded to opaque" {
   expect not color.is_opaque() and not color.is_clear()
   expect color.reduced().whole == Nat.from_u64(255).pow(100)
 }
+
+test "colors are the same only if each channel and the alpha are, in whatever terms" {
+  color = Color.of_bytes(10, 20, 30, 40)
+  unreduced = color.through(Color.of_bytes(9, 9, 8, 255))
+  expect unreduced != color and unreduced.is_same_as(color) and color.is_same_as(unreduced)
+  for other in [
+    Color.of_bytes(11, 20, 30, 40),
+    Color.of_bytes(10, 21, 30, 40),
+    Color.of_bytes(10, 20, 31, 40),
+  ] {
+    expect not unreduced.is_same_as(other) and not other.is_same_as(unreduced)
+  }
+
+  // Black's channels are 0 whatever its alpha, so only the alpha tells these apart.
+  expect not Color.of_bytes(0, 0, 0, 40).is_same_as(Color.of_bytes(0, 0, 0, 41))
+  expect Color.of_bytes(1, 2, 3, 0).is_same_as(Color.clear())
+}

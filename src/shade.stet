@@ -34,6 +34,11 @@ pub spec fn Terms.times(self, factor: Int) -> Terms {
   Terms { tone: factor * @tone, alpha: factor * @alpha, whole: factor * @whole }
 }
 
+// Both fractions are equal to the other's, in whatever terms.
+pub spec fn Terms.has_ratios_of(self, other: Terms) -> Bool {
+  @tone * other.whole == other.tone * @whole and @alpha * other.whole == other.alpha * @whole
+}
+
 pub spec fn Terms.lowest(self) -> Shade {
   opaque
 

@@ -52,6 +52,17 @@ pub proof fn scale_is_ignored(terms: Terms, factor: Int) {
   prove left.times(both) == right.times(both)
 }
 
+pub proof fn same_ratios_are_one_shade(a: Terms, b: Terms) {
+  claim (a.lowest() == b.lowest()) == a.has_ratios_of(b)
+
+  scale_is_ignored(a, b.whole)
+  scale_is_ignored(b, a.whole)
+  if a.lowest() == b.lowest() {
+    common = a.lowest().terms
+    prove a == common.times(common_factor(a)) and b == common.times(common_factor(b))
+  }
+}
+
 proof fn over_scales(top: Terms, below: Terms, blend: Blend, j: Int, k: Int) {
   require j > 0, k > 0
   claim top.times(j).over(below.times(k), blend) == top.over(below, blend).times(j * k)
