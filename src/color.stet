@@ -1,4 +1,6 @@
 // The color of one pixel, with no rounding.
+part proofs/color
+
 import big { Nat }
 import ./fraction { Fraction, divided }
 import ./shade { Blend, Shade, Terms }
@@ -38,6 +40,10 @@ pub fn Color.clear() -> Color {
 
 // The channels are given as people write them, before they're multiplied by alpha.
 pub fn Color.of(red: Fraction, green: Fraction, blue: Fraction, alpha: Fraction) -> Color {
+  claim result.shade(:red) == red.solid_shade().through(alpha.shade())
+  claim result.shade(:green) == green.solid_shade().through(alpha.shade())
+  claim result.shade(:blue) == blue.solid_shade().through(alpha.shade())
+
   green_blue = green.denominator.mul(blue.denominator)
   red_blue = red.denominator.mul(blue.denominator)
   red_green = red.denominator.mul(green.denominator)
@@ -52,6 +58,9 @@ pub fn Color.of(red: Fraction, green: Fraction, blue: Fraction, alpha: Fraction)
     whole,
   }
 
+  proof solid_in_any_terms(red, solid.terms(:red))
+  proof solid_in_any_terms(green, solid.terms(:green))
+  proof solid_in_any_terms(blue, solid.terms(:blue))
   solid.through(Color.of_opacity(alpha)).reduced()
 }
 
@@ -62,7 +71,18 @@ pub fn Color.of_opacity(opacity: Fraction) -> Color {
   Color { ..Color.clear(), alpha: opacity.numerator, whole: opacity.denominator }
 }
 
+spec fn shade_of_bytes(value: u8, alpha: u8) -> Shade {
+  Terms { tone: value * alpha, alpha: 255 * alpha, whole: 255 * 255 }.lowest()
+}
+
 pub fn Color.of_bytes(red: u8, green: u8, blue: u8, alpha: u8) -> Color {
+  claim result.shade(:red) == shade_of_bytes(red, alpha)
+  claim result.shade(:green) == shade_of_bytes(green, alpha)
+  claim result.shade(:blue) == shade_of_bytes(blue, alpha)
+
+  proof bytes_are_255ths(red, alpha)
+  proof bytes_are_255ths(green, alpha)
+  proof bytes_are_255ths(blue, alpha)
   Color.of(
     Fraction.of_byte(red),
     Fraction.of_byte(green),

@@ -12,14 +12,33 @@ pub spec fn Fraction.shade(self) -> Shade {
   Terms { tone: 0, alpha: @numerator.value(), whole: @denominator.value() }.lowest()
 }
 
+// An opaque pixel whose channel has this value.
+pub spec fn Fraction.solid_shade(self) -> Shade {
+  opaque
+  Terms {
+    tone: @numerator.value(),
+    alpha: @denominator.value(),
+    whole: @denominator.value(),
+  }.lowest()
+}
+
+pub spec fn Fraction.equals(self, numerator: Int, denominator: Int) -> Bool {
+  @numerator.value() * denominator == numerator * @denominator.value()
+}
+
 // Returns none if the quotient isn't a number from 0 to 1.
 pub fn Fraction.of(numerator: Nat, denominator: Nat) -> Fraction? {
+  claim (result is none) == (denominator.value() == 0 or numerator.value() > denominator.value())
+  claim if result is some(fraction) { fraction.equals(numerator.value(), denominator.value()) }
+
   if denominator.is_zero() or numerator.compare(denominator) > 0 { return none }
   factor = numerator.gcd(denominator)
   Fraction { numerator: divided(numerator, factor), denominator: divided(denominator, factor) }
 }
 
 pub fn Fraction.of_byte(byte: u8) -> Fraction {
+  claim result.equals(byte, 255)
+
   Fraction.of(Nat.from_u64(byte), Nat.from_u64(255)) else panic("a byte is at most 255")
 }
 
