@@ -125,10 +125,23 @@ pub fn Art.layer_count(self) -> Int {
 
 // Lists each use of a lettering, including those in masks.
 pub fn Art.letterings(self) -> List<Lettering> {
+  claim every lettering: Lettering { result.has(lettering) == (@uses_of(lettering) > 0) }
+
   match self {
     :plate(_) => []
     :lettering(lettering) => [lettering]
-    :group(layers) => layers.flat_map(layer => layer.art.letterings())
+    :group(layers) => {
+      var found = List<Lettering>()
+      for at, layer in layers {
+        invariant every lettering: Lettering {
+          found.has(lettering) == (uses_in(layers[..at], lettering) > 0)
+        }
+
+        found.append(layer.art.letterings())
+      }
+
+      found
+    }
     :faded(art, _) => art.letterings()
     :masked(art, mask) => art.letterings() + mask.letterings()
   }

@@ -3,14 +3,28 @@
 // all of it, and no pixel of the page is left out.
 import random
 import ./area { Area, Point }
-import ./art { Art, Episode, Inks }
-import ./color { Color }
+import ./art { Art, Episode, Inks, Lettering }
+import ./color { Channel, Color }
 import ./regions
+import ./shade { Shade }
 
 pub const image_size = 4
 
 // Each lettering gets its own image of each kind.
 pub type Trial = blank | solid | translucent | speckled
+
+spec fn Trial.allows(self, shade: Shade) -> Bool {
+  match self {
+    :blank => shade == Shade.clear()
+    :solid => shade.is_opaque()
+    :translucent => shade != Shade.clear() and not shade.is_opaque()
+    :speckled => true
+  }
+}
+
+spec fn Trial.suits(self, color: Color) -> Bool {
+  every channel: Channel { @allows(color.shade(channel)) }
+}
 
 pub type Difference = page_size | pixel(point: Point, trial: Trial, first: Color, second: Color)
 
@@ -56,26 +70,44 @@ fn difference_in_even(first: Art, second: Art, region: Area, images: Images) -> 
 }
 
 fn lettering_names(first: Art, second: Art) -> Set<Text> {
+  claim every lettering: Lettering {
+    if first.uses_of(lettering) + second.uses_of(lettering) > 0 { result.has(lettering.name) }
+  }
+
   Set.of((first.letterings() + second.letterings()).map(lettering => lettering.name))
 }
 
 // The pixels of each image, row by row, by the lettering's name and the trial.
 type Images { pixels: Map<(Text, Trial), List<Color>> }
+  claim every key, image in @pixels {
+    image.size == image_size * image_size and every color in image { key.1.suits(color) }
+  }
 
 // The seed is fixed, so that a run can be repeated.
 fn Images.for_names(names: Set<Text>) -> Images {
+  claim every name in names {
+    every trial: Trial { result.pixels.has((name, trial)) }
+  }
+
   var rng = random.new(1), pixels = Map<(Text, Trial), List<Color>>()
   for name in names {
-    for trial in Trial.all {
-      pixels[(name, trial)] =
-        List.filled_by(image_size * image_size, _ => made_up_color(trial, edit rng))
-    }
+    for trial in Trial.all { pixels[(name, trial)] = made_up_image(trial, edit rng) }
   }
 
   Images { pixels }
 }
 
+fn made_up_image(trial: Trial, edit rng: random.Rng) -> List<Color> {
+  claim result.size == image_size * image_size and every color in result { trial.suits(color) }
+
+  var image = List<Color>()
+  for _ in 0..image_size * image_size { image.push(made_up_color(trial, edit rng)) }
+  image
+}
+
 fn made_up_color(trial: Trial, edit rng: random.Rng) -> Color {
+  claim trial.suits(result)
+
   alpha = match trial {
     :blank => return Color.clear()
     :solid => 255

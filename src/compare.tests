@@ -47,3 +47,37 @@ test "the verdict is that of painting every pixel" (seed: u64, first: u8, second
 
   expect (difference(original, changed) is not none) == differs
 }
+
+const two_names: Set<Text> = Set.of(["hello", "bang"])
+
+test "a speckled image has clear, opaque and translucent pixels" {
+  image = Images.for_names(two_names).pixels[(each("hello", "bang"), :speckled)]
+  expect image.any(color => color.is_clear())
+  expect image.any(color => color.is_opaque())
+  expect image.any(color => not color.is_clear() and not color.is_opaque())
+}
+
+test "each channel of a made-up image varies, and so does a translucent one's alpha" {
+  trial = each(Trial.solid, :translucent, :speckled)
+  shown = Images.for_names(two_names).pixels[("hello", trial)].filter(color => not color.is_clear())
+  for part in 0..if trial == :translucent { 4 } else { 3 } {
+    expect Set.of(shown.map(color => color.parts()[part].text())).size > shown.size / 2
+  }
+}
+
+test "each lettering has its own images, which are the same on every run" {
+  trial = each(Trial.solid, :translucent, :speckled)
+  images = Images.for_names(two_names)
+  expect images.pixels[("hello", trial)] != images.pixels[("bang", trial)]
+  expect images == Images.for_names(two_names)
+}
+
+test "an image is laid out row by row, and repeats every 4 pixels" {
+  images = Images.for_names(two_names)
+  for at, color in images.pixels[("hello", :solid)] {
+    for (left, top) in [(0, 0), (4, 0), (0, 4), (796, 89996)] {
+      point = Point { x: left + at % 4, y: top + at / 4 }
+      expect images.inks(two_names, :solid, point)["hello"] == color
+    }
+  }
+}
