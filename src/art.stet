@@ -1,5 +1,7 @@
 // An episode's layers, and the picture that they make. The original and the flattened episode are
 // both values of these types.
+part proofs/art
+
 import ./area { Area, Point }
 import ./color { Channel, Color }
 import ./fraction { Fraction }
@@ -32,6 +34,10 @@ pub type Inks = Map<Text, Color>
 // One channel of one pixel, with some lettering. What holds for every probe holds for the whole
 // picture in every language.
 pub data Probe { point: Point, channel: Channel, inks: Inks }
+
+pub spec fn Probe.ink(self, name: Text) -> Shade {
+  if @inks.get(name) is some(ink) { ink.shade(@channel) } else { Shade.clear() }
+}
 
 pub spec fn Art.shade(self, probe: Probe) -> Shade {
   match self {

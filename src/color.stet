@@ -102,9 +102,13 @@ pub fn Color.parts(self) -> List<Fraction> {
   ].map(part => part else panic("no channel is above 1"))
 }
 
+pub spec fn Color.equals(self, other: Color) -> Bool {
+  every channel: Channel { @shade(channel) == other.shade(channel) }
+}
+
 // Compares the values, which needn't be in lowest terms.
 pub fn Color.is_same_as(self, other: Color) -> Bool {
-  claim result == every channel: Channel { @shade(channel) == other.shade(channel) }
+  claim result == @equals(other)
 
   prove every channel: Channel {
     (@shade(channel) == other.shade(channel)) == @terms(channel).has_ratios_of(other.terms(channel))

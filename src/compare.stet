@@ -1,9 +1,11 @@
 // Paints two versions of an episode with small made-up images as their lettering, and compares the
 // pixels exactly. Each image repeats across its area, so a few pixels of each even region stand for
 // all of it, and no pixel of the page is left out.
+part proofs/compare
+
 import random
 import ./area { Area, Point }
-import ./art { Art, Episode, Inks, Lettering }
+import ./art { Art, Episode, Inks, Lettering, Probe, uses_in }
 import ./color { Channel, Color }
 import ./regions
 import ./shade { Shade }
@@ -30,13 +32,52 @@ pub type Difference = page_size | pixel(point: Point, trial: Trial, first: Color
 
 // Returns none if the versions have the same pixels in every trial.
 pub fn difference(first: Episode, second: Episode) -> Difference? {
+  claim (result == :page_size) == (first.page != second.page)
+
+  // "Identical" means that no pixel of the page differs in any trial.
+  claim if result is none {
+    Images.for_episodes(first, second)
+      .show_the_same(:group(first.layers), :group(second.layers), first.page)
+  }
+
+  // A pixel that's reported is on the page, and does have those two different colors.
+  claim if result is some(found) and found != :page_size {
+    Images.for_episodes(first, second)
+      .bear_out(found, :group(first.layers), :group(second.layers), first.page)
+  }
+
   if first.page != second.page { return :page_size }
-  (first_art, second_art) = (Art.group(first.layers), Art.group(second.layers))
-  images = Images.for_names(lettering_names(first_art, second_art))
-  difference_in(first_art, second_art, first.page, images)
+  images = Images.for_episodes(first, second)
+  difference_in(:group(first.layers), :group(second.layers), first.page, images)
+}
+
+spec fn Images.show_the_same(self, first: Art, second: Art, region: Area) -> Bool {
+  every trial: Trial {
+    every probe: Probe {
+      if region.has(probe.point) and @are_used(probe, trial) {
+        first.shade(probe) == second.shade(probe)
+      }
+    }
+  }
+}
+
+spec fn Images.bear_out(self, found: Difference, first: Art, second: Art, region: Area) -> Bool {
+  :pixel(point, trial, one, other) = found else return false
+  region.has(point) and not one.equals(other) and every probe: Probe {
+    if probe.point == point and @are_used(probe, trial) {
+      first.shade(probe) == one.shade(probe.channel)
+        and second.shade(probe) == other.shade(probe.channel)
+    }
+  }
 }
 
 fn difference_in(first: Art, second: Art, region: Area, images: Images) -> Difference? {
+  claim if result is some(found) {
+    images.bear_out(found, first, second, region)
+  } else {
+    images.show_the_same(first, second, region)
+  }
+
   first_part = regions.within(first, region) else Art.group([])
   second_part = regions.within(second, region) else Art.group([])
   (near, far) = if not regions.is_even(first_part, region) {
@@ -52,17 +93,50 @@ fn difference_in(first: Art, second: Art, region: Area, images: Images) -> Diffe
 }
 
 fn difference_in_even(first: Art, second: Art, region: Area, images: Images) -> Difference? {
+  proved require regions.is_uniform(first, region) and regions.is_uniform(second, region)
+  claim if result is some(found) {
+    images.bear_out(found, first, second, region)
+  } else {
+    images.show_the_same(first, second, region)
+  }
+
   names = lettering_names(first, second)
-  for trial in Trial.all {
+  for done, trial in Trial.all {
+    invariant every earlier in Trial.all[..done] {
+      every point: Point {
+        if region.has(point) { images.agree_at(first, second, names, earlier, point) }
+      }
+    }
+
     if names.is_empty() and trial != :blank { continue }
     span = if trial == :blank { 1 } else { image_size }
     for down in 0..min(span, region.bottom - region.top) {
+      invariant every point: Point {
+        if region.has(point) and point.y < region.top + down and point.x < region.left + span {
+          images.agree_at(first, second, names, trial, point)
+        }
+      }
+
       for across in 0..min(span, region.right - region.left) {
+        invariant every point: Point {
+          if region.has(point) and point.y == region.top + down and point.x < region.left + across {
+            images.agree_at(first, second, names, trial, point)
+          }
+        }
+
         point = Point { x: region.left + across, y: region.top + down }
         inks = images.inks(names, trial, point)
         (one, other) = (first.color_at(point, inks), second.color_at(point, inks))
+        proof only_named_inks_count(first, names, point, inks)
+        proof only_named_inks_count(second, names, point, inks)
         if not one.is_same_as(other) { return :pixel(point, trial, one, other) }
       }
+    }
+
+    prove every point: Point {
+      if region.has(point) { images.agree_at(first, second, names, trial, point) }
+    } by {
+      corner_stands_for_all(images, first, second, names, trial, region, point)
     }
   }
 
@@ -82,6 +156,28 @@ type Images { pixels: Map<(Text, Trial), List<Color>> }
   claim every key, image in @pixels {
     image.size == image_size * image_size and every color in image { key.1.suits(color) }
   }
+
+// What the lettering's image has at the probe's pixel, when it's repeated across the page.
+spec fn Images.shade(self, name: Text, trial: Trial, probe: Probe) -> Shade {
+  image = @pixels.get((name, trial)) else return Shade.clear()
+  (row, column) = (probe.point.y.floor_mod(image_size), probe.point.x.floor_mod(image_size))
+  image[row * image_size + column].shade(probe.channel)
+}
+
+// The probe's lettering is that of this trial.
+spec fn Images.are_used(self, probe: Probe, trial: Trial) -> Bool {
+  every name: Text { probe.ink(name) == @shade(name, trial, probe) }
+}
+
+fn Images.for_episodes(first: Episode, second: Episode) -> Images {
+  claim every lettering: Lettering {
+    if uses_in(first.layers, lettering) + uses_in(second.layers, lettering) > 0 {
+      every trial: Trial { result.pixels.has((lettering.name, trial)) }
+    }
+  }
+
+  Images.for_names(lettering_names(:group(first.layers), :group(second.layers)))
+}
 
 // The seed is fixed, so that a run can be repeated.
 fn Images.for_names(names: Set<Text>) -> Images {
@@ -119,8 +215,19 @@ fn made_up_color(trial: Trial, edit rng: random.Rng) -> Color {
 }
 
 fn Images.inks(self, names: Set<Text>, trial: Trial, point: Point) -> Inks {
+  claim every channel: Channel {
+    @are_used_for(names, Probe { point, channel, inks: result }, trial)
+  }
+
   at = point.y.floor_mod(image_size) * image_size + point.x.floor_mod(image_size)
   var inks: Inks = Map()
-  for name in names { inks[name] = @pixels[(name, trial)][at] }
+  for name in names {
+    invariant every done in names {
+      _rest.has(done) or (@pixels.get((done, trial)) is some(image) and inks.get(done) == image[at])
+    }
+
+    inks[name] = @pixels[(name, trial)][at]
+  }
+
   inks
 }

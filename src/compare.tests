@@ -21,6 +21,12 @@ test "a difference that only lettering brings out is found" {
   expect compared(hello, `lettering "bye" 0 0 9 9`) is some(:pixel(_, :solid, _, _))
 }
 
+test "a difference in one channel, or in the alpha alone, is found" {
+  other = each("#01000080", "#00010080", "#00000180", "#00000081")
+  expect compared("patch 5 7 1 1 #00000080", "patch 5 7 1 1 {other}")
+    is some(:pixel(Point { x: 5, y: 7 }, :blank, _, _))
+}
+
 test "pages of different sizes differ" {
   expect difference(parse.episode("page 1 2"), parse.episode("page 2 1")) == :page_size
 }
@@ -80,4 +86,20 @@ test "an image is laid out row by row, and repeats every 4 pixels" {
       expect images.inks(two_names, :solid, point)["hello"] == color
     }
   }
+}
+
+test "a difference is found if just one pixel of one image brings it out" {
+  (trial, at) = (each(Trial.solid, :translucent, :speckled), each(0..16))
+  made_up = Images.for_names(two_names).pixels
+  var pixels = copy made_up
+  for kind in Trial.all { pixels[("bang", kind)] = made_up[("hello", kind)] }
+  pixels[("bang", trial)][at] = Color.of_bytes(1, 2, 3, if trial == :solid { 255 } else { 4 })
+
+  // The area doesn't start at a corner of the image.
+  area = Area { left: 5, top: 10, right: 50, bottom: 50 }
+  hello = Art.lettering(Lettering { name: "hello", area })
+  bang = Art.lettering(Lettering { name: "bang", area })
+  expect difference_in(hello, bang, area, Images { pixels }) is some(:pixel(point, found_in, _, _))
+    and found_in == trial
+    and (point.x % 4, point.y % 4) == (at % 4, at / 4)
 }

@@ -2,7 +2,7 @@
 part proofs/plates
 
 import ./area { Area, Point }
-import ./art { Art, Plate, Probe, Tile, tiled }
+import ./art { Art, Plate, Probe, Tile, other_inks_are_ignored, tiled }
 import ./regions
 import ./shade { Shade }
 

@@ -16,6 +16,15 @@ pub spec fn agree_in(first: Art, second: Art, region: Area) -> Bool {
   }
 }
 
+// Any two pixels of the region that have the same lettering have the same color.
+pub spec fn is_uniform(art: Art, region: Area) -> Bool {
+  every probe: Probe {
+    if region.has(probe.point) {
+      art.shade(probe) == art.shade(Probe { ..probe, point: region.corner() })
+    }
+  }
+}
+
 // Returns true only if the art is opaque all over the region. It may miss that when several patches
 // share the job.
 pub fn is_solid_over(art: Art, region: Area) -> Bool {
@@ -123,13 +132,7 @@ fn tiles_within(tiles: [Tile], region: Area) -> List<Tile> {
 
 // Returns true if each tile and each lettering in the art fills the whole region.
 pub fn is_even(art: Art, region: Area) -> Bool {
-  claim if result {
-    every probe: Probe {
-      if region.has(probe.point) {
-        art.shade(probe) == art.shade(Probe { ..probe, point: region.corner() })
-      }
-    }
-  }
+  claim if result { is_uniform(art, region) }
 
   match art {
     :plate(plate) => plate.tiles.all(tile => tile.area.contains(region))
