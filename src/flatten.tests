@@ -135,11 +135,9 @@ test "a soft mask, or one with lettering, stays on its whole group" {
 test "the written steps have the model's pixels, and all of the lettering" (seed: u32) {
   for round in 0..10 {
     scene = model.scene(u64(Int(seed) * 10 + round))
-    original = parse.episode(scene.source())
-    flat = parse.episode(write.episode(flatten(original)))
+    flat = parse.episode(write.episode(flatten(parse.episode(scene.source()))))
     model.expect_same_picture(scene, flat)
-    expect Art.group(flat.layers).letterings().sorted_by(lettering => lettering.name[..])
-      == Art.group(original.layers).letterings().sorted_by(lettering => lettering.name[..])
+    model.expect_same_lettering(scene, flat)
   }
 }
 

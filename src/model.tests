@@ -2,31 +2,42 @@
 // terms, with channels that aren't multiplied by alpha, and calls none of the program's blending.
 import big { Integer }
 import random
-import ./area { Point }
-import ./art { Art, Episode, Inks }
+import ./area { Area, Point }
+import ./art { Art, Episode, Inks, Lettering }
 import ./color { Color }
 import ./fraction { Fraction }
 
 pub const page_size = 6
 
 pub data Frame { x: Int, y: Int, width: Int, height: Int }
-pub data Rgba { red: u8, green: u8, blue: u8, alpha: u8 }
+pub data Share { above: Int, below: Int }
+pub data Rgba { red: Share, green: Share, blue: Share, alpha: Share }
+pub data Swatch { box: Frame, color: Rgba }
 
-pub type Content = patch(Frame, Rgba) | lettering(Int, Frame) | group(List<Node>)
+// A lettering or a plate is given by its position in the scene's list of them.
+pub type Content = patch(Swatch) | lettering(Int) | draw(Int) | group(List<Node>)
 
-pub data Node { content: Content, multiplies: Bool, opacity_in_thirds: Int, mask: List<Node>? }
+pub data Node { content: Content, multiplies: Bool, opacity: Share, mask: List<Node>? }
 
-pub data Scene { nodes: List<Node>, lettering_count: Int }
+pub data Scene { plates: List<List<Swatch>>, letterings: List<Frame>, nodes: List<Node>, seed: u64 }
 
 // Scenes are crowded, and have many opaque patches and plain groups, so that every rewrite applies
 // to some and only just fails to apply to others.
 pub fn scene(seed: u64) -> Scene {
   var maker = Maker { rng: random.new(seed) }
+  for _ in 0..maker.rng.below(3) { maker.add_plate() }
   nodes = maker.nodes(9, depth: 0)
-  Scene { nodes, lettering_count: maker.lettering_count }
+  Scene { plates: maker.plates, letterings: maker.letterings, nodes, seed }
 }
 
-type Maker { rng: random.Rng, lettering_count: Int = 0 }
+type Maker { rng: random.Rng, plates: List<List<Swatch>> = [], letterings: List<Frame> = [] }
+
+// A plate may have no tiles, or clear ones, or some that overlap.
+fn Maker.add_plate(edit self) {
+  var tiles = List<Swatch>()
+  for _ in 0..@rng.below(5) { tiles.push(@swatch()) }
+  @plates.push(tiles)
+}
 
 fn Maker.nodes(edit self, most: Size, depth: Int) -> List<Node> {
   var nodes = List<Node>()
@@ -37,11 +48,9 @@ fn Maker.nodes(edit self, most: Size, depth: Int) -> List<Node> {
 
 fn Maker.node(edit self, depth: Int) -> Node {
   content: Content = match @rng.below(if depth < 2 { 8 } else { 6 }) {
-    0..=3 => :patch(@box(), rgba(edit @rng))
-    4 | 5 => {
-      @lettering_count += 1
-      :lettering(@lettering_count - 1, @box())
-    }
+    0 if not @plates.is_empty() => :draw(@rng.below(@plates.size))
+    0..=3 => :patch(@swatch())
+    4 | 5 => :lettering(@lettering())
     else => :group(@nodes(4, depth + 1))
   }
 
@@ -49,10 +58,25 @@ fn Maker.node(edit self, depth: Int) -> Node {
   Node {
     content,
     multiplies: @rng.below(3) == 0,
-    opacity_in_thirds: if @rng.below(6) == 0 { @rng.below(3) } else { 3 },
+    opacity: if @rng.below(6) == 0 { share(edit @rng) } else { one },
     mask: if depth < 2 and @rng.below(mask_odds) == 0 { @nodes(1, depth + 1) } else { none },
   }
 }
+
+// One in three is used again, and one new one in eight is far off the page.
+fn Maker.lettering(edit self) -> Int {
+  if not @letterings.is_empty() and @rng.below(3) == 0 { return @rng.below(@letterings.size) }
+  var box = @box()
+  if @rng.below(8) == 0 {
+    distance = [-9_000_000_000, -500, 500, 9_000_000_000][@rng.below(4)]
+    if @rng.below(2) == 0 { box.x += distance } else { box.y += distance }
+  }
+
+  @letterings.push(box)
+  @letterings.size - 1
+}
+
+fn Maker.swatch(edit self) -> Swatch { Swatch { box: @box(), color: rgba(edit @rng) } }
 
 fn Maker.box(edit self) -> Frame {
   longest = if @rng.below(3) == 0 { page_size + 2 } else { 3 }
@@ -65,34 +89,94 @@ fn Maker.box(edit self) -> Frame {
   }
 }
 
+const zero = Share { above: 0, below: 1 }
+const one = Share { above: 1, below: 1 }
+
+// This is below 1, and may be 0.
+fn share(edit rng: random.Rng) -> Share {
+  below = [3, 3, 4, 7, 1000][rng.below(5)]
+  Share { above: rng.below(below), below }
+}
+
+// One color in four has fractions that hex may not be able to spell.
 fn rgba(edit rng: random.Rng) -> Rgba {
+  is_opaque = rng.below(2) == 0
+  if rng.below(4) == 0 {
+    (red, green, blue) = (share(edit rng), share(edit rng), share(edit rng))
+    return Rgba { red, green, blue, alpha: if is_opaque { one } else { share(edit rng) } }
+  }
+
   Rgba {
-    red: u8(rng.below(256)),
-    green: u8(51 * rng.below(6)),
-    blue: u8(255 * rng.below(2)),
-    alpha: if rng.below(2) == 0 { 255 } else { u8(51 * rng.below(5)) },
+    red: Share { above: rng.below(256), below: 255 },
+    green: Share { above: rng.below(6), below: 5 },
+    blue: Share { above: rng.below(2), below: 1 },
+    alpha: if is_opaque { one } else { Share { above: rng.below(5), below: 5 } },
   }
 }
 
-pub fn Scene.source(self) -> Text { "page {page_size} {page_size}\n{source_of(@nodes)}" }
+// Some names look like a comment, an escape or a name that the writer gives to a plate.
+fn name_of(id: Int) -> Text { ["plate-", "대사 ", "// ", " \\"][id % 4] + "{id + 1}" }
 
-fn source_of(nodes: [Node]) -> Text {
+pub fn Scene.source(self) -> Text {
+  var rng = random.new(@seed), text = "page {page_size} {page_size}\n"
+  for id, tiles in @plates {
+    text += "plate \"{name_of(id)}\" \{\n"
+    for tile in tiles { text += "tile {tile.source(edit rng)}\n" }
+    text += "}\n"
+  }
+
+  text + @source_of(@nodes, edit rng)
+}
+
+// Where the language has several ways to write something, `rng` chooses one.
+fn Scene.source_of(self, nodes: [Node], edit rng: random.Rng) -> Text {
   var text = ""
   for node in nodes {
-    var settings = " opacity {node.opacity_in_thirds}/3"
-    if node.multiplies { settings += " multiply" }
-    if node.mask is some(mask) { settings += " mask \{\n{source_of(mask)}}" }
-    text += match node.content {
-      :patch(box, c) => {
-        hex = [c.red, c.green, c.blue, c.alpha].map(byte => Int(byte).hex(2)).join("")
-        "patch {box.source()} #{hex}{settings}\n"
-      }
-      :lettering(id, box) => "lettering \"{id}\" {box.source()}{settings}\n"
-      :group(inner) => "group{settings} \{\n{source_of(inner)}}\n"
+    var settings: List<Text> = [
+      if node.multiplies { " multiply" } else { ["", " cover"][rng.below(2)] },
+    ]
+    if node.opacity != one or rng.below(2) == 0 {
+      settings.push(" opacity {node.opacity.source(edit rng)}")
     }
+
+    if node.mask is some(mask) { settings.push(" mask \{\n{@source_of(mask, edit rng)}}") }
+    rng.shuffle(edit settings)
+    name = if rng.below(2) == 0 { " \"{name_of(rng.below(8))}\"" } else { "" }
+    text += match node.content {
+      :patch(swatch) => "patch{name} {swatch.source(edit rng)}"
+      :lettering(id) => "lettering \"{name_of(id)}\" {@letterings[id].source()}"
+      :draw(id) => "draw \"{name_of(id)}\""
+      :group(_) => "group{name}"
+    }
+
+    text += settings.join("")
+    if node.content is :group(inner) { text += " \{\n{@source_of(inner, edit rng)}}" }
+    text += ["\n", " ", "\r\n", "// multiply\n"][rng.below(4)]
   }
 
   text
+}
+
+fn Swatch.source(self, edit rng: random.Rng) -> Text {
+  parts = [@color.red, @color.green, @color.blue, @color.alpha]
+  if parts.any(part => 255 % part.below != 0) {
+    var numbers = List<Text>()
+    for part in parts { numbers.push(part.source(edit rng)) }
+    return "{@box.source()} rgba({numbers.join(" ")})"
+  }
+
+  size = if @color.alpha == one and rng.below(2) == 0 { 3 } else { 4 }
+  hex = parts[..size].map(part => (part.above * 255 / part.below).hex(2)).join("")
+  "{@box.source()} #{hex}"
+}
+
+fn Share.source(self, edit rng: random.Rng) -> Text {
+  thousandths = @above * 1000 / @below
+  match if 1000 % @below == 0 { rng.below(3) } else { 2 } {
+    0 => "{thousandths / 1000}.{(thousandths % 1000).zero_pad(3)}"
+    1 => "{thousandths / 10}.{thousandths % 10}%"
+    else => if @below == 1 { "{@above}" } else { "{@above}/{@below}" }
+  }
 }
 
 fn Frame.source(self) -> Text { "{@x} {@y} {@width} {@height}" }
@@ -103,8 +187,8 @@ fn Frame.has(self, point: Point) -> Bool {
 
 data Ratio { above: Integer, below: Integer }
 
-fn ratio(above: Int, below: Int) -> Ratio {
-  Ratio { above: Integer.from_int(above), below: Integer.from_int(below) }
+fn Share.ratio(self) -> Ratio {
+  Ratio { above: Integer.from_int(@above), below: Integer.from_int(@below) }
 }
 
 fn Ratio.times(self, other: Ratio) -> Ratio {
@@ -132,20 +216,29 @@ fn Ratio.lowest(self) -> Ratio {
 data Pixel { channels: List<Ratio>, alpha: Ratio }
 
 fn Rgba.pixel(self) -> Pixel {
-  Pixel { channels: [@red, @green, @blue].map(byte => ratio(byte, 255)), alpha: ratio(@alpha, 255) }
+  Pixel { channels: [@red, @green, @blue].map(part => part.ratio()), alpha: @alpha.ratio() }
 }
 
-fn pixel_of(nodes: [Node], point: Point, inks: [Rgba]) -> Pixel {
-  var below = Rgba { red: 0, green: 0, blue: 0, alpha: 0 }.pixel()
+fn Pixel.color(self) -> Color {
+  parts = @channels.map(channel => channel.fraction())
+  Color.of(parts[0], parts[1], parts[2], @alpha.fraction())
+}
+
+fn Scene.pixel_of(self, nodes: [Node], point: Point, inks: [Rgba]) -> Pixel {
+  var below = Rgba { red: zero, green: zero, blue: zero, alpha: zero }.pixel()
   for node in nodes {
     top = match node.content {
-      :patch(box, color) => if box.has(point) { color.pixel() } else { continue }
-      :lettering(id, box) => if box.has(point) { inks[id].pixel() } else { continue }
-      :group(inner) => pixel_of(inner, point, inks)
+      :patch(swatch) => if swatch.box.has(point) { swatch.color.pixel() } else { continue }
+      :lettering(id) => if @letterings[id].has(point) { inks[id].pixel() } else { continue }
+      :draw(id) => (@plates[id].last_where(tile => tile.box.has(point)) else continue).color.pixel()
+      :group(inner) => @pixel_of(inner, point, inks)
     }
 
-    var strength = top.alpha.times(ratio(node.opacity_in_thirds, 3))
-    if node.mask is some(mask) { strength = strength.times(pixel_of(mask, point, inks).alpha) }
+    var strength = top.alpha.times(node.opacity.ratio())
+    if node.mask is some(mask) {
+      strength = strength.times(@pixel_of(mask, point, inks).alpha)
+    }
+
     if strength.above.is_zero() { continue }
 
     kept = strength.rest().times(below.alpha)
@@ -172,16 +265,50 @@ pub fn expect_same_picture(scene: Scene, episode: Episode) {
     for x in 0..page_size {
       point = Point { x, y }
       var model_inks = List<Rgba>(), inks: Inks = Map()
-      for id in 0..scene.lettering_count {
+      for id in 0..scene.letterings.size {
         ink = rgba(edit rng)
         model_inks.push(ink)
-        inks["{id}"] = Color.of_bytes(ink.red, ink.green, ink.blue, ink.alpha)
+        inks[name_of(id)] = ink.pixel().color()
       }
 
-      pixel = pixel_of(scene.nodes, point, model_inks)
-      parts = pixel.channels.map(channel => channel.fraction())
       expect picture.color_at(point, inks).reduced()
-        == Color.of(parts[0], parts[1], parts[2], pixel.alpha.fraction())
+        == scene.pixel_of(scene.nodes, point, model_inks).color()
     }
   }
+}
+
+// Lists each use of a lettering, whether or not it can show.
+fn lettering_ids(nodes: [Node]) -> List<Int> {
+  var ids = List<Int>()
+  for node in nodes {
+    if node.content is :lettering(id) { ids.push(id) }
+    if node.content is :group(inner) { ids += lettering_ids(inner) }
+    if node.mask is some(mask) { ids += lettering_ids(mask) }
+  }
+
+  ids
+}
+
+// Expects the episode to use each of the scene's letterings as often as the scene does.
+pub fn expect_same_lettering(scene: Scene, episode: Episode) {
+  expected = lettering_ids(scene.nodes).map(id => {
+    Frame { x, y, width, height } = scene.letterings[id]
+    Lettering {
+      name: name_of(id),
+      area: Area { left: x, top: y, right: x + width, bottom: y + height },
+    }
+  })
+
+  expect Art.group(episode.layers).letterings().sorted_by(lettering => lettering.name[..])
+    == expected.sorted_by(lettering => lettering.name[..])
+}
+
+test "the scenes often use each part of the language" {
+  scenes = List.filled_by(100, seed => scene(u64(seed)))
+  for word in ["tile", "draw", "rgba(", "mask", "cover", "%", "0.", "opacity 0/"] {
+    expect scenes.count(each => each.source().contains(word)) >= 10
+  }
+
+  expect scenes.count(each => lettering_ids(each.nodes).size > each.letterings.size) >= 10
+  expect scenes.count(each => each.letterings.any(box => (box.x + box.y).abs() > 100)) >= 10
 }

@@ -63,7 +63,9 @@ test "nesting is limited" {
     == "1002:7: groups and masks are nested more than 1000 deep"
 }
 
-test "a parsed episode has the model's pixels" (seed: u64) {
+test "a parsed episode has the model's pixels and lettering" (seed: u64) {
   scene = model.scene(seed)
-  model.expect_same_picture(scene, episode(scene.source()))
+  parsed = episode(scene.source())
+  model.expect_same_picture(scene, parsed)
+  model.expect_same_lettering(scene, parsed)
 }

@@ -9,7 +9,9 @@ test "a color is written in hex only if that's exact" {
   expect color(gray.over(Color.of_bytes(85, 0, 255, 255), :multiply)) == "rgba(1/9 0 1/3 1)"
 }
 
-test "what's written reads back with the same pixels" (seed: u64) {
+test "what's written reads back with the same pixels and lettering" (seed: u64) {
   scene = model.scene(seed)
-  model.expect_same_picture(scene, parse.episode(episode(parse.episode(scene.source()))))
+  read_back = parse.episode(episode(parse.episode(scene.source())))
+  model.expect_same_picture(scene, read_back)
+  model.expect_same_lettering(scene, read_back)
 }
