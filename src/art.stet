@@ -81,6 +81,10 @@ pub proof fn clear_layers_paint_nothing(layers: [Layer], probe: Probe) {
   if not layers.is_empty() { clear_layers_paint_nothing(layers[..layers.size - 1], probe) }
 }
 
+pub spec fn same_picture(first: Art, second: Art) -> Bool {
+  every probe: Probe { first.shade(probe) == second.shade(probe) }
+}
+
 // How many times the art draws this lettering, or uses it in a mask.
 pub spec fn Art.uses_of(self, lettering: Lettering) -> Int {
   claim result >= 0

@@ -3,10 +3,12 @@ import cli
 import io
 import scan
 import system
-import ./art { Art, Episode }
+import ./art { Art, Episode, same_lettering }
 import ./compare { Difference, Trial }
 import ./flatten
 import ./parse
+import ./readback
+import ./regions { agree_in }
 import ./write
 
 // Merges a comic's fixed layers ahead of time, and leaves a few steps for its lettering.
@@ -44,10 +46,38 @@ fn size_of(episode: Episode) -> Text {
   "{layers}, with {picture.letterings().size.with_commas()} for lettering"
 }
 
+// Returns the text to save, and what a later run would read from it.
+fn flattened_text(original: Episode) -> (Text, Episode) {
+  claim result.1.page == original.page
+  claim agree_in(:group(result.1.layers), :group(original.layers), original.page)
+  claim same_lettering(:group(result.1.layers), :group(original.layers))
+
+  steps = flatten.flatten(original)
+  text = write.episode(steps)
+  flat = parse.episode(text) catch e { panic("the flattened episode doesn't read back: {e}") }
+  if not readback.episodes_match(flat, steps) {
+    panic("the flattened episode reads back as other steps")
+  }
+
+  (text, flat)
+}
+
 fn flatten_file(file: cli.File, out: cli.File) -> u8 {
   // Nothing is saved over the episode, or before it has been compared with the episode.
   claim before io.save(_, _, _) {
     io.is_same_file returned false and compare.difference returned none
+  }
+
+  // What's saved reads back with the episode's pixels for any lettering, and all of its lettering.
+  claim before io.save(_, bytes, _) {
+    any read_episode(source) returned original {
+      source == file and any parse.episode(text) returned saved {
+        text.bytes == bytes
+          and saved.page == original.page
+          and agree_in(:group(saved.layers), :group(original.layers), original.page)
+          and same_lettering(:group(saved.layers), :group(original.layers))
+      }
+    }
   }
 
   if io.is_same_file(file.path(), out.path()) {
@@ -55,10 +85,7 @@ fn flatten_file(file: cli.File, out: cli.File) -> u8 {
   }
 
   original = read_episode(file)
-  text = write.episode(flatten.flatten(original))
-
-  // Writing isn't proved, so what's compared is the text, as a later run would read it.
-  flat = parse.episode(text) catch e { panic("the flattened episode doesn't read back: {e}") }
+  (text, flat) = flattened_text(original)
   difference = compare.difference(original, flat)
   if difference is not none {
     panic("flattening changed the picture. {verdict(difference)}")

@@ -65,6 +65,34 @@ test "flatten writes the plates and the steps, and compares both versions" with 
   })
 }
 
+test "lettering that never shows is still saved" with scenarios {
+  with_tool(() => {
+    source = """
+      page 9 9
+
+      lettering "off the page" 9000000000 0 2 2
+      lettering "faded out" 0 0 2 2 opacity 0
+      lettering "hidden" 0 0 2 2
+
+      """
+    write_file("unseen", "{source}patch 0 0 9 9 #ffffff")
+    expect run_command("flatten unseen out").exit_code == 0
+    expect read_file("out") == """
+      page 9 9
+
+      plate "plate-1" \{
+        tile 0 0 9 9 #ffffff
+      }
+
+      lettering "off the page" 9000000000 0 2 2
+      lettering "faded out" 0 0 2 2 opacity 0
+      lettering "hidden" 0 0 2 2
+      draw "plate-1"
+
+      """
+  })
+}
+
 test "the episode is never overwritten, and a mistake in it leaves the output alone"
     with scenarios {
   with_tool(() => {

@@ -1,13 +1,11 @@
 // Opens each group whose layers can be drawn straight onto what's below it, so that its fixed art
 // can merge with art from other groups.
-import ./art { Art, Layer, Lettering, Probe, Tile, painted, same_lettering, tiled, uses_in }
+import ./art {
+  Art, Layer, Lettering, Probe, Tile, painted, same_lettering, same_picture, tiled, uses_in,
+}
 import ./merge { act_as_one, can_join, merged }
 import ./overlap { are_apart, lies_on_solid }
 import ./shade { Blend, Shade }
-
-spec fn same_picture(first: Art, second: Art) -> Bool {
-  every probe: Probe { first.shade(probe) == second.shade(probe) }
-}
 
 // Drawing the layers one by one does the same as drawing the art with this blend.
 spec fn stand_for(layers: [Layer], art: Art, blend: Blend) -> Bool {

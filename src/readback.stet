@@ -1,0 +1,83 @@
+// Checks that a text reads back as the very steps that were written. Writing isn't proved, and
+// comparing pixels only tries made-up lettering, and misses any that never shows.
+import ./art {
+  Art, Episode, Layer, Lettering, Probe, Tile, painted, same_lettering, same_picture, tiled,
+  uses_in,
+}
+import ./shade { Shade }
+
+// Returns true if they have the same page and the same steps. The plates' sources don't count.
+pub fn episodes_match(first: Episode, second: Episode) -> Bool {
+  claim if result {
+    first.page == second.page and are_alike(:group(first.layers), :group(second.layers))
+  }
+
+  first.page == second.page and layers_match(first.layers, second.layers)
+}
+
+spec fn are_alike(first: Art, second: Art) -> Bool {
+  same_picture(first, second) and same_lettering(first, second)
+}
+
+fn layers_match(first: [Layer], second: [Layer]) -> Bool {
+  claim if result {
+    every probe: Probe {
+      painted(first, probe, Shade.clear()) == painted(second, probe, Shade.clear())
+    }
+  }
+
+  claim if result {
+    every lettering: Lettering { uses_in(first, lettering) == uses_in(second, lettering) }
+  }
+
+  if first.size != second.size { return false }
+  for at, layer in first {
+    invariant every probe: Probe {
+      painted(first[..at], probe, Shade.clear()) == painted(second[..at], probe, Shade.clear())
+    }
+
+    invariant every lettering: Lettering {
+      uses_in(first[..at], lettering) == uses_in(second[..at], lettering)
+    }
+
+    if layer.blend != second[at].blend or not arts_match(layer.art, second[at].art) { return false }
+  }
+
+  true
+}
+
+fn arts_match(first: Art, second: Art) -> Bool {
+  claim if result { are_alike(first, second) }
+
+  // The writer puts a group around a mask, and around art that needs more than one line.
+  if first is :group([only]) { return arts_match(only.art, second) }
+  if second is :group([only]) { return arts_match(first, only.art) }
+  match first {
+    :plate(plate) => second is :plate(other) and tiles_match(plate.tiles, other.tiles)
+    :lettering(lettering) => second is :lettering(other) and lettering == other
+    :group(layers) => second is :group(others) and layers_match(layers, others)
+    :faded(inner, opacity) => second is :faded(other, other_opacity)
+      and opacity == other_opacity
+      and arts_match(inner, other)
+    :masked(inner, mask) => second is :masked(other, other_mask)
+      and arts_match(inner, other)
+      and arts_match(mask, other_mask)
+  }
+}
+
+fn tiles_match(first: [Tile], second: [Tile]) -> Bool {
+  claim if result {
+    every probe: Probe { tiled(first, probe) == tiled(second, probe) }
+  }
+
+  if first.size != second.size { return false }
+  for at, tile in first {
+    invariant every probe: Probe { tiled(first[..at], probe) == tiled(second[..at], probe) }
+
+    if tile.area != second[at].area or not tile.color.is_same_as(second[at].color.value) {
+      return false
+    }
+  }
+
+  true
+}
