@@ -11,6 +11,9 @@ import ./readback
 import ./regions { agree_in }
 import ./write
 
+// Only `flatten_file` can change a file, so its claims cover all that's ever saved.
+claim never uses files except [files.read, flatten_file]
+
 // Merges a comic's fixed layers ahead of time, and leaves a few steps for its lettering.
 data Options { command: Command }
 
@@ -23,12 +26,25 @@ Options is cli.Cli { command as "COMMAND" }
 type Mistake { message: Text }
 
 fn read_episode(file: cli.File) -> Episode {
+  claim if succeeds {
+    any io.read_text(path, _) returned contents {
+      path == file.path()
+        and any parse.episode(text) returned parsed { text == contents and parsed == result }
+    }
+  }
+
   parse.episode(io.read_text(file.path())) catch scan.ParseError(e) {
     fail Mistake { message: "{file.path().display()}:{e.line}:{e.column}: {e.message}" }
   }
 }
 
+spec fn was_read_from(file: cli.File, episode: Episode) -> Bool {
+  any read_episode(source) returned parsed { source == file and parsed == episode }
+}
+
 fn verdict(difference: Difference?) -> Text {
+  claim result.starts_with("identical") == (difference is none)
+
   size = compare.image_size
   match difference {
     none => "identical: every pixel, with {Trial.all.size} made-up {size}x{size} images for each lettering"
@@ -63,12 +79,18 @@ fn flattened_text(original: Episode) -> (Text, Episode) {
 }
 
 fn flatten_file(file: cli.File, out: cli.File) -> u8 {
-  // Nothing is saved over the episode, or before it has been compared with the episode.
-  claim before io.save(_, _, _) {
-    io.is_same_file returned false and compare.difference returned none
+  // The one change is a save of OUT, all at once, after OUT was found not to be the episode.
+  claim never uses files except [files.read, io.save]
+  claim io.save.calls.size <= 1
+  claim if succeeds { io.save returned _ }
+  claim before io.save(path, _, is_durable) {
+    path == out.path()
+      and is_durable
+      and any io.is_same_file(one, other) returned false { one == file.path() and other == path }
   }
 
   // What's saved reads back with the episode's pixels for any lettering, and all of its lettering.
+  // It has also been compared with the episode.
   claim before io.save(_, bytes, _) {
     any read_episode(source) returned original {
       source == file and any parse.episode(text) returned saved {
@@ -76,6 +98,9 @@ fn flatten_file(file: cli.File, out: cli.File) -> u8 {
           and saved.page == original.page
           and agree_in(:group(saved.layers), :group(original.layers), original.page)
           and same_lettering(:group(saved.layers), :group(original.layers))
+          and any compare.difference(one, other) returned none {
+            one == original and other == saved
+          }
       }
     }
   }
@@ -99,6 +124,16 @@ fn flatten_file(file: cli.File, out: cli.File) -> u8 {
 }
 
 fn compare_files(first: cli.File, second: cli.File) -> u8 {
+  // The verdict and the exit code are those of comparing these two files.
+  claim if succeeds {
+    any compare.difference(one, other) returned found {
+      was_read_from(first, one)
+        and was_read_from(second, other)
+        and io.printed() == "{verdict(found)}\n".bytes
+        and result == if found is none { 0 } else { 1 }
+    }
+  }
+
   difference = compare.difference(read_episode(first), read_episode(second))
   Console.print(verdict(difference))
   if difference is none { 0 } else { 1 }

@@ -104,6 +104,23 @@ test "the episode is never overwritten, and a mistake in it leaves the output al
   })
 }
 
+test "an existing output is replaced, and one that can't be saved gets no verdict" with scenarios {
+  with_tool(() => {
+    write_file("empty", "page 1 1")
+    write_file("out", episode)
+    expect run_command("flatten empty out").exit_code == 0
+    expect read_file("out") == "page 1 1\n\n"
+    expect run_command("flatten in missing/out") == refusal("missing/out: no such file or folder")
+  })
+}
+
+test "a mistake in the command line exits with 2" with scenarios {
+  with_tool(() => {
+    outcome = run_command(each("", "flatten in", "compare in in in", "bake in out"))
+    expect outcome.exit_code == 2 and outcome.stdout == ""
+  })
+}
+
 test "whatever fails, the output is the old one or the new one" with scenarios {
   with_tool(() => {
     write_file("out", "page 1 1")

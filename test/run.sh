@@ -30,6 +30,12 @@ expect_text flat 'lettering "a" 0 0 5 5'
 ln -s small link
 expect_exit 2 "$PROGRAM" flatten small link
 expect_text err 'is the episode itself'
+expect_exit 2 "$PROGRAM" flatten link small
+expect_text err 'is the episode itself'
+ln small twin
+expect_exit 2 "$PROGRAM" flatten small twin
+expect_text err 'is the episode itself'
+printf 'page 9 9 lettering "a" 0 0 5 5\n' | cmp - small
 
 expect_exit 2 "$PROGRAM" compare small missing
 expect_text err 'no such file or folder'
