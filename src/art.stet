@@ -112,7 +112,7 @@ pub spec fn Art.is_without_lettering(self) -> Bool {
 
 // Returns true if the art is the same in every language.
 pub fn Art.is_fixed(self) -> Bool {
-  claim if result { @is_without_lettering() }
+  claim result == @is_without_lettering()
 
   match self {
     :plate(_) => true

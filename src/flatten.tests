@@ -56,6 +56,12 @@ test "a fixed layer passes lettering that it overlaps if both multiply" {
   expect steps("{paper} {hello} multiply {dusk} opacity 1/2") == "[paper] HELLO* [dusk]"
 }
 
+test "layers that overlap keep their order, even where no pixel would show a change" {
+  tree = `patch "tree" 10 10 9 9 #00ff00`
+  expect steps("{paper} {hello} opacity 0 {tree}") == "[paper] HELLO@0 [tree]"
+  expect steps("{tree} {hello} lettering \"BYE\" 10 10 9 9 {paper}") == "[tree] HELLO BYE [paper]"
+}
+
 test "a layer can't pass one that's held up" {
   expect steps("{paper} {hello} patch \"arm\" 25 25 20 5 #ff0000 patch \"hand\" 44 25 5 5 #00ff00")
     == "[paper] HELLO [arm hand]"

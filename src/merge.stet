@@ -10,6 +10,27 @@ spec fn may_trade(lower: Layer, upper: Layer) -> Bool {
   (lower.blend == :multiply and upper.blend == :multiply) or never_meet(upper.art, lower.art)
 }
 
+// Where these two layers come in the stack, with all the others left out.
+spec fn order_of(layers: [Layer], one: Layer, other: Layer) -> [Layer] {
+  layers.filter(layer => layer == one or layer == other)
+}
+
+// Two layers are in the same order in both stacks, unless they may trade places.
+spec fn keeps_order(after: [Layer], before: [Layer]) -> Bool {
+  every one: Layer {
+    every other: Layer {
+      may_trade(one, other) or order_of(after, one, other) == order_of(before, one, other)
+    }
+  }
+}
+
+// The stack with each run's layers in place of their group.
+spec fn unpacked(steps: [Layer]) -> [Layer] {
+  last = steps.last() else return []
+  unpacked(steps[..steps.size - 1])
+    + if last.art is :group(run) and last.art.is_without_lettering() { run } else { [last] }
+}
+
 // Drawing the layers one by one does the same as drawing their group with this blend.
 pub spec fn act_as_one(layers: [Layer], blend: Blend) -> Bool {
   every probe: Probe {
@@ -42,10 +63,14 @@ pub fn merged(take layers: List<Layer>) -> List<Layer> {
 
   claim same_lettering(:group(result), :group(old layers))
 
+  // Only layers that may trade places have done so.
+  claim keeps_order(unpacked(result), old layers)
+
   Split { run: base, rest: above } = take gather(layers, :base)
   var steps = List<Layer>(), rest = above
   if not base.is_empty() { steps.push(Layer { art: :group(base), blend: :cover }) }
   while rest.first() is some(lowest) {
+    invariant keeps_order(unpacked(steps) + rest, old layers)
     invariant every probe: Probe {
       painted(rest, probe, painted(steps, probe, Shade.clear()))
         == painted(old layers, probe, Shade.clear())
@@ -56,11 +81,15 @@ pub fn merged(take layers: List<Layer>) -> List<Layer> {
     }
 
     kind: Run = if lowest.art.is_fixed() { :plate(lowest.blend) } else { :lettering }
+    spec remaining = rest
     split = gather(rest, kind)
+    proof order_is_kept_above(unpacked(steps), split.run + split.rest, remaining)
     if kind is :plate(blend) {
+      proof run_is_unpacked(steps, split.run, blend)
       steps.push(Layer { art: :group(take split.run), blend })
     } else {
       proof stacks_add(steps, split.run)
+      proof lettering_is_not_unpacked(steps, split.run)
       steps.append(take split.run)
     }
 
@@ -90,6 +119,8 @@ fn gather(take layers: List<Layer>, kind: Run) -> Split {
       == uses_in(old layers, lettering)
   }
 
+  claim keeps_order(result.run + result.rest, old layers)
+  claim every layer in result.run { layer.art.is_without_lettering() == (kind != :lettering) }
   claim if kind is :plate(blend) { act_as_one(result.run, blend) }
 
   var split = Split {}
@@ -102,6 +133,10 @@ fn gather(take layers: List<Layer>, kind: Run) -> Split {
       }
     }
 
+    invariant keeps_order(split.run + split.rest, (old layers)[..at])
+
+    proof next_layer_keeps_order(split.run, split.rest, (old layers)[..at], layer)
+    prove (old layers)[..at + 1] == (old layers)[..at] + [layer]
     suits = match kind {
       :base => layer.art.is_fixed()
       :plate(blend) => layer.art.is_fixed() and can_join(split.run, layer, blend)

@@ -43,3 +43,68 @@ pub proof fn stacks_add(lower: [Layer], upper: [Layer]) {
 
   if not upper.is_empty() { stacks_add(lower, upper[..upper.size - 1]) }
 }
+
+proof fn orders_add(lower: [Layer], upper: [Layer], one: Layer, other: Layer) {
+  about order_of(lower + upper, one, other)
+  claim order_of(lower + upper, one, other)
+    == order_of(lower, one, other) + order_of(upper, one, other)
+}
+
+proof fn order_is_kept_above(below: [Layer], after: [Layer], before: [Layer]) {
+  require keeps_order(after, before)
+  claim keeps_order(below + after, below + before)
+}
+
+proof fn run_is_unpacked(steps: [Layer], run: List<Layer>, blend: Blend) {
+  require every layer in run { layer.art.is_without_lettering() }
+  claim unpacked(steps + [Layer { art: :group(run), blend }]) == unpacked(steps) + run
+}
+
+proof fn lettering_is_not_unpacked(steps: [Layer], run: [Layer]) {
+  require every layer in run { not layer.art.is_without_lettering() }
+  claim unpacked(steps + run) == unpacked(steps) + run
+
+  if not run.is_empty() { lettering_is_not_unpacked(steps, run[..run.size - 1]) }
+}
+
+// A layer keeps the order if it sinks, so it has passed none that it may not trade with.
+proof fn sinking_keeps_order(rest: [Layer], layer: Layer, one: Layer, other: Layer) {
+  require every passed in rest { may_trade(passed, layer) }
+  require not may_trade(one, other)
+  claim order_of([layer] + rest, one, other) == order_of(rest + [layer], one, other)
+
+  if rest.last() is some(last) {
+    lower = rest[..rest.size - 1]
+    sinking_keeps_order(lower, layer, one, other)
+    prove rest == lower + [last]
+    prove may_trade(last, layer)
+    prove not may_trade(other, one)
+    orders_add([layer], rest, one, other)
+    orders_add(rest, [layer], one, other)
+    orders_add([layer], lower, one, other)
+    orders_add(lower, [layer], one, other)
+    orders_add(lower, [last], one, other)
+    prove order_of([last], one, other) + order_of([layer], one, other)
+      == order_of([layer], one, other) + order_of([last], one, other)
+  }
+}
+
+proof fn next_layer_keeps_order(run: [Layer], rest: [Layer], before: [Layer], layer: Layer) {
+  require keeps_order(run + rest, before)
+  claim keeps_order(run + (rest + [layer]), before + [layer])
+  claim if every passed in rest { may_trade(passed, layer) } {
+    keeps_order((run + [layer]) + rest, before + [layer])
+  }
+
+  if every passed in rest { may_trade(passed, layer) } {
+    prove every one: Layer {
+      every other: Layer {
+        if not may_trade(one, other) {
+          order_of((run + [layer]) + rest, one, other) == order_of(before + [layer], one, other)
+        }
+      }
+    } by {
+      sinking_keeps_order(rest, layer, one, other)
+    }
+  }
+}
