@@ -41,6 +41,18 @@ test "art that never shows is dropped, but lettering never is" {
   expect steps(`patch "bleed" 100 0 9 9 #ff0000 lettering "OFF" 100 0 9 9 opacity 0`) == "OFF@0"
 }
 
+test "an empty plate stays where it's masked by lettering, or masks it" {
+  expect steps(`patch "bleed" 100 0 9 9 #ff0000 mask { lettering "A" 0 0 9 9 }`) == "[bleed]&A"
+  expect steps(`lettering "A" 0 0 9 9 mask {}`) == "A&[]"
+}
+
+test "a patch is listed under the nearest name, unless it only shapes the plate as a mask" {
+  patch = "patch 0 0 9 9 #ff0000"
+  expect steps("group \"outer\" \{ group \"inner\" \{ {patch} } patch \"own\" 0 0 1 1 #000000 }")
+    == "[inner own]"
+  expect steps(`patch "art" 0 0 9 9 #ff0000 mask { patch "edge" 0 0 5 5 #000000 }`) == "[art]"
+}
+
 const paper = `patch "paper" 0 0 100 100 #ffffff`
 const hello = `lettering "HELLO" 10 10 20 20`
 

@@ -9,6 +9,12 @@ test "a color is written in hex only if that's exact" {
   expect color(gray.over(Color.of_bytes(85, 0, 255, 255), :multiply)) == "rgba(1/9 0 1/3 1)"
 }
 
+test "a group's name and the episode's comments aren't written" {
+  source = "page 9 9 // a note\ngroup \"title\" opacity 50% \{ lettering \"a\" 0 0 1 1 }"
+  expect episode(parse.episode(source))
+    == "page 9 9\n\ngroup opacity 1/2 \{\n  lettering \"a\" 0 0 1 1\n}\n"
+}
+
 test "what's written reads back with the same pixels and lettering" (seed: u64) {
   scene = model.scene(seed)
   read_back = parse.episode(episode(parse.episode(scene.source())))

@@ -37,6 +37,14 @@ awk 'BEGIN {
   for (i = 0; i < 1000; i++) print "}"
 }' | expect_layers 2,001
 
+# Each lettering is the mask of the one before.
+awk 'BEGIN {
+  print "page 9 9"
+  for (i = 0; i < 1000; i++) print "lettering \"a\" 1 1 5 5 opacity 1/2 mask {"
+  print "patch 0 0 4 4 #00000080"
+  for (i = 0; i < 1000; i++) print "}"
+}' | expect_layers 1,001
+
 # The plate's fractions have thousands of digits, and have to read back.
 awk 'BEGIN {
   print "page 9 9"
