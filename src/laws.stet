@@ -28,6 +28,7 @@ pub proof fn multiplies_commute(first: Shade, second: Shade, below: Shade) {
   claim first.over(second.over(below, :multiply), :multiply)
     == second.over(first.over(below, :multiply), :multiply)
 
+  // With no backdrop, the formula is symmetric.
   prove first.over(second, :multiply) == second.over(first, :multiply)
 
   // Either order can be merged before it meets the backdrop.
@@ -56,8 +57,5 @@ pub proof fn opaque_mask_shows_all(color: Shade, mask: Shade) {
   about color.through(mask)
   claim if mask.is_opaque() { color.through(mask) == color }
 
-  if mask.is_opaque() {
-    prove color.terms.through(mask.terms) == color.terms.times(mask.terms.whole)
-    scale_is_ignored(color.terms, mask.terms.whole)
-  }
+  if mask.is_opaque() { scale_is_ignored(color.terms, mask.terms.whole) }
 }

@@ -81,9 +81,7 @@ pub fn merged(take layers: List<Layer>) -> List<Layer> {
     }
 
     kind: Run = if lowest.art.is_fixed() { :plate(lowest.blend) } else { :lettering }
-    spec remaining = rest
     split = gather(rest, kind)
-    proof order_is_kept_above(unpacked(steps), split.run + split.rest, remaining)
     if kind is :plate(blend) {
       proof run_is_unpacked(steps, split.run, blend)
       steps.push(Layer { art: :group(take split.run), blend })
@@ -133,10 +131,10 @@ fn gather(take layers: List<Layer>, kind: Run) -> Split {
       }
     }
 
+    // No layer so far has passed one that it may not trade with.
     invariant keeps_order(split.run + split.rest, (old layers)[..at])
 
     proof next_layer_keeps_order(split.run, split.rest, (old layers)[..at], layer)
-    prove (old layers)[..at + 1] == (old layers)[..at] + [layer]
     suits = match kind {
       :base => layer.art.is_fixed()
       :plate(blend) => layer.art.is_fixed() and can_join(split.run, layer, blend)

@@ -116,11 +116,7 @@ fn clipped(layers: [Layer], stencil: Art) -> List<Layer> {
 
   opening = [Layer { art: stencil, blend: :cover }]
   var cut = List<Layer>()
-  for at, layer in layers {
-    invariant every lettering: Lettering {
-      uses_in(cut, lettering) == uses_in(layers[..at], lettering)
-    }
-
+  for layer in layers {
     art: Art = if lies_on_solid(layer.art, opening) {
       layer.art
     } else {

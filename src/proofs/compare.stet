@@ -55,6 +55,7 @@ proof fn corner_stands_for_all(
 
   claim images.agree_at(first, second, names, trial, point)
 
+  // Each image has the same color at this pixel, which is one of those that were compared.
   twin = if trial == :blank {
     region.corner()
   } else {
@@ -62,13 +63,6 @@ proof fn corner_stands_for_all(
       x: region.left + (point.x - region.left) % image_size,
       y: region.top + (point.y - region.top) % image_size,
     }
-  }
-
-  prove region.has(twin)
-  prove images.agree_at(first, second, names, trial, twin)
-  prove if trial != :blank {
-    twin.x.floor_mod(image_size) == point.x.floor_mod(image_size)
-      and twin.y.floor_mod(image_size) == point.y.floor_mod(image_size)
   }
 
   prove every probe: Probe {
@@ -81,9 +75,6 @@ proof fn corner_stands_for_all(
       images.shade(name, trial, probe) == images.shade(name, trial, moved)
     }
 
-    prove images.are_used_for(names, moved, trial)
     prove first.shade(moved) == second.shade(moved)
-    prove first.shade(moved) == first.shade(probe)
-    prove second.shade(moved) == second.shade(probe)
   }
 }

@@ -50,11 +50,6 @@ proof fn orders_add(lower: [Layer], upper: [Layer], one: Layer, other: Layer) {
     == order_of(lower, one, other) + order_of(upper, one, other)
 }
 
-proof fn order_is_kept_above(below: [Layer], after: [Layer], before: [Layer]) {
-  require keeps_order(after, before)
-  claim keeps_order(below + after, below + before)
-}
-
 proof fn run_is_unpacked(steps: [Layer], run: List<Layer>, blend: Blend) {
   require every layer in run { layer.art.is_without_lettering() }
   claim unpacked(steps + [Layer { art: :group(run), blend }]) == unpacked(steps) + run
@@ -67,7 +62,7 @@ proof fn lettering_is_not_unpacked(steps: [Layer], run: [Layer]) {
   if not run.is_empty() { lettering_is_not_unpacked(steps, run[..run.size - 1]) }
 }
 
-// A layer keeps the order if it sinks, so it has passed none that it may not trade with.
+// If the layer is one of the two, then the other isn't among those that it passes.
 proof fn sinking_keeps_order(rest: [Layer], layer: Layer, one: Layer, other: Layer) {
   require every passed in rest { may_trade(passed, layer) }
   require not may_trade(one, other)
@@ -77,7 +72,6 @@ proof fn sinking_keeps_order(rest: [Layer], layer: Layer, one: Layer, other: Lay
     lower = rest[..rest.size - 1]
     sinking_keeps_order(lower, layer, one, other)
     prove rest == lower + [last]
-    prove may_trade(last, layer)
     prove not may_trade(other, one)
     orders_add([layer], rest, one, other)
     orders_add(rest, [layer], one, other)

@@ -57,10 +57,6 @@ pub proof fn same_ratios_are_one_shade(a: Terms, b: Terms) {
 
   scale_is_ignored(a, b.whole)
   scale_is_ignored(b, a.whole)
-  if a.lowest() == b.lowest() {
-    common = a.lowest().terms
-    prove a == common.times(common_factor(a)) and b == common.times(common_factor(b))
-  }
 }
 
 proof fn over_scales(top: Terms, below: Terms, blend: Blend, j: Int, k: Int) {
