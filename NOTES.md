@@ -12,13 +12,16 @@
 1. Whatever lettering goes in its declared area, the flattened episode has exactly the pixels of
    the original. Nothing is rounded.
 2. Two layers trade places only if they don't overlap, or if both multiply.
-3. Lettering is never baked into a plate, and never lost: all of it is still there to translate.
+3. Lettering is never baked into a plate, and never lost: all of it is in the saved file, to
+   translate.
 4. When two versions are reported to be identical, no pixel differed with the made-up lettering.
 5. The episode's own file is never overwritten, and a failed run leaves no half-written output.
 
 ## Other rules
-- Art may reach off the page, and plates are cropped to it. A plate with nothing to show isn't drawn.
-- Lettering is kept even if it can never show. It counts as overlapping all of its declared area.
+- Art may reach off the page, and plates are cropped to it. A plate with nothing to show isn't drawn,
+  unless it masks lettering or is masked by it.
+- Lettering is kept even if it can never show. It counts as overlapping all of its declared area,
+  even at opacity 0, unless a mask keeps it away from the other layer.
 - A lettering's name may be used again, say for a shadow or a mask, but only with the same area. It
   stands for the same image each time.
 - A patch with no name is listed under the name of the nearest group that has one. Groups that

@@ -68,22 +68,46 @@ The time depends on the layers, and not on the size of the page. 12,000 layers t
 
 ## What's proved, and what isn't
 
-Proved, for every episode, whenever flattening finishes:
-- Each pixel of the page is exactly the same after flattening, for any lettering. src/shade.stet has
-  the blending formulas, and src/art.stet says how layers make a picture.
-- The function that moves a layer is only called if each layer that it passes either doesn't overlap
-  it, or multiplies when it does too.
+The proofs start from the episode as it was parsed, and are about runs that finish. src/shade.stet
+has the blending formulas, and src/art.stet says how layers make a picture.
+
+Proved of flattening, for every episode:
+- Each pixel of the page is exactly the same afterward, for any lettering.
+- When a stack is reordered for merging, two layers trade places only if they don't overlap, or if
+  both multiply. Of opening groups, it's only proved that the picture and the lettering are kept.
 - Only art with no lettering is baked. Each lettering is still there afterward, with its name and
   its area, as many times as it was used.
 
-Checked on every run:
-- Reading and writing the text aren't proved. So `flatten` reads its own output back and compares it
-  with the episode, and saves nothing if they differ.
+Proved of comparing, for any two episodes:
+- They're called identical only if their pages are the same size, and no pixel differs in any
+  channel or in alpha with any of the four kinds of made-up image.
+- A pixel that's found to differ is on the page, and does differ with that kind of image.
+- Each lettering gets an image of each kind. A blank one is clear all over, a solid one is opaque,
+  and a translucent one is neither, at any pixel.
+- What `compare` prints, and its exit code, come from comparing the two files that it was given.
+
+Proved of the files:
+- The only change that the program makes is one save of OUT, by `flatten`. That comes after the
+  library has said that OUT isn't the episode's file, and after the comparison has found no
+  difference between the episode and the text that's saved.
+
+Checked on every run. If one of these fails, the program panics with exit code 101 and saves nothing.
+- Writing the text isn't proved, so `flatten` reads its own output back, and checks that it has the
+  very steps that were written (src/readback.stet). It's proved that a text which passes has, as
+  this program reads it, the episode's pixels for any lettering, and all of its lettering, even any
+  that never shows.
 - The proof doesn't trust the library's greatest common divisor: each division by it is checked to
   leave no remainder.
 
 Only tested:
-- That the text is read and written correctly, against a plain model on generated episodes.
+- That the text is read correctly, and that what's written passes the check above. Generated
+  episodes use each part of the language, and their pixels and lettering are compared with a plain
+  model's. A lettering that the parser dropped from the episode would only be noticed here.
+- That a run finishes, with no panic, on long, deep and huge episodes.
 - That layers which could merge do. The result is short, but isn't always the shortest possible.
-- That a plate's tiles don't overlap, and that `compare` agrees with painting every pixel.
-- That the episode is never overwritten, and that a crash leaves the old OUT or the new one.
+- That a plate's tiles don't overlap, and that its comment lists the right patches.
+- That the made-up images vary by pixel and by lettering, and that a speckled one mixes clear,
+  opaque and translucent pixels. They're random, so a particular one may lack one of the three.
+- The counts that `flatten` prints, and how the pixel and its colors are spelled in a difference.
+- That the library sees through links and other spellings of the episode's path, and that a crash
+  during its save leaves the old OUT or the new one.
