@@ -36,6 +36,11 @@ test "a byte-order mark, CR LF and an empty page are fine" {
     == Episode { page: Area { left: 0, top: 0, right: 3, bottom: 4 }, layers: [] }
 }
 
+test "a comment ends with its line, if lines end in CR alone" {
+  source = "page 9 9\n// Mina speaks\nlettering \"a\" 0 0 1 1\n"
+  expect episode(source.replace("\n", "\r")) == episode(source)
+}
+
 test problem {
   ""                                      => "1:1: expected `page WIDTH HEIGHT`"
   "page 0 5"                              => "1:6: a width or a height has to be at least 1"
