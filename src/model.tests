@@ -151,10 +151,30 @@ fn Scene.source_of(self, nodes: [Node], edit rng: random.Rng) -> Text {
 
     text += settings.join("")
     if node.content is :group(inner) { text += " \{\n{@source_of(inner, edit rng)}}" }
-    text += ["\n", " ", "\r\n", "// multiply\n"][rng.below(4)]
+    text += separator(edit rng)
   }
 
   text
+}
+
+// Everything that Unicode says must end a line.
+pub const line_endings: List<Text> = [
+  "\n",
+  "\r\n",
+  "\r",
+  "\u{b}",
+  "\u{c}",
+  "\u{85}",
+  "\u{2028}",
+  "\u{2029}",
+]
+
+// A comment neither adds a layer or a setting, nor hides one that's on a later line.
+fn separator(edit rng: random.Rng) -> Text {
+  if rng.below(4) == 0 { return " " }
+  comment =
+    ["", "", "//", "// multiply", `// lettering "unused" 0 0 9 9`, `// 대사 "`][rng.below(6)]
+  comment + line_endings[rng.below(line_endings.size)]
 }
 
 fn Swatch.source(self, edit rng: random.Rng) -> Text {

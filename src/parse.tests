@@ -65,6 +65,12 @@ test problem {
   `page 5 5 lettering "a" 0 0 1 1 lettering "a" 0 0 2 1` => "1:42: this lettering was already declared with another area"
 }
 
+test "a mistake is reported on its own line, however lines end" {
+  for ending in model.line_endings {
+    expect problem(["page 5 5", "// a note", "", "blob"].join(ending)).starts_with("4:1: ")
+  }
+}
+
 test "nesting is limited" {
   expect problem("page 1 1\n" + "group \{\n".repeat(1000) + "}".repeat(1000)) == "none"
   expect problem("page 1 1\n" + "group \{\n".repeat(1001) + "}".repeat(1001))
