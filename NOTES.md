@@ -26,6 +26,8 @@
   stands for the same image each time.
 - A patch with no name is listed under the name of the nearest group that has one. Groups that
   remain in the output lose their names, and the episode's comments aren't carried over.
+- A line, and so a comment, ends at LF, CR LF, CR or any of Unicode's other line endings: VT, FF,
+  NEL and the line and paragraph separators.
 - Where the tiles of a hand-written plate overlap, the later one replaces the earlier.
 - Groups and masks nest at most 1,000 deep, so that the stack can't overflow. Edges fit in 64 bits.
 - The made-up images are the same on every run. `compare` goes by the page's size and its pixels, so

@@ -26,11 +26,19 @@ type Parser {
 type Settings { blend: Blend? = none, opacity: Fraction? = none, mask: Art? = none }
 
 pub fn episode(text: Str) -> Episode {
-  var parser = Parser {
-    input: scan.new(text.trim_prefix("\u{feff}"), scan.Comments { line: "//" }),
+  source = with_line_feeds(text.trim_prefix("\u{feff}"))
+  var parser = Parser { input: scan.new(source, scan.Comments { line: "//" }) }
+  parser.episode()
+}
+
+// The scanner only ends a comment at LF, so after any other line ending it would hide layers.
+fn with_line_feeds(text: Str) -> Text {
+  var lines = text.replace("\r\n", "\n")
+  for ending in ["\r", "\u{b}", "\u{c}", "\u{85}", "\u{2028}", "\u{2029}"] {
+    lines = lines.replace(ending, "\n")
   }
 
-  parser.episode()
+  lines
 }
 
 fn Parser.episode(edit self) -> Episode {
