@@ -150,6 +150,18 @@ test "a soft mask, or one with lettering, stays on its whole group" {
     == "([room] HELLO)&BANG"
 }
 
+// The count that `flatten` prints for what it saved.
+fn layers_after(episode: Episode) -> Int {
+  Art.group(parse.episode(write.episode(flatten(episode))).layers).layer_count()
+}
+
+test "panels inside panels, with lettering that crosses them all, don't gain layers" {
+  panels = List.filled_by(20, at => "group mask \{ patch {at} 0 25 25 #000000 } \{ {hello}\n")
+  episode = parse.episode("page 100 100 {panels.join("")}{"}".repeat(20)}")
+  expect Art.group(episode.layers).layer_count() == 60
+  expect layers_after(episode) <= 60
+}
+
 test "the written steps have the model's pixels, and all of the lettering" (seed: u32) {
   for round in 0..10 {
     scene = model.scene(u64(Int(seed) * 10 + round))
