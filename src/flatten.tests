@@ -162,6 +162,23 @@ test "panels inside panels, with lettering that crosses them all, don't gain lay
   expect layers_after(episode) <= 60
 }
 
+test "flattening never leaves more layers than there were" (seed: u32) {
+  for round in 0..10 {
+    scene_seed = u64(Int(seed) * 10 + round)
+    for scene in [model.scene(scene_seed), model.panel_scene(scene_seed)] {
+      episode = parse.episode(scene.source())
+      expect layers_after(episode) <= Art.group(episode.layers).layer_count()
+    }
+  }
+}
+
+test "the written steps of panels have the model's pixels and lettering" (seed: u64) {
+  scene = model.panel_scene(seed)
+  flat = parse.episode(write.episode(flatten(parse.episode(scene.source()))))
+  model.expect_same_picture(scene, flat)
+  model.expect_same_lettering(scene, flat)
+}
+
 test "the written steps have the model's pixels, and all of the lettering" (seed: u32) {
   for round in 0..10 {
     scene = model.scene(u64(Int(seed) * 10 + round))

@@ -30,6 +30,13 @@ pub fn scene(seed: u64) -> Scene {
   Scene { plates: maker.plates, letterings: maker.letterings, nodes, seed }
 }
 
+// Panels inside panels, mostly with hard outlines, and with much lettering that crosses them.
+pub fn panel_scene(seed: u64) -> Scene {
+  var maker = Maker { rng: random.new(seed) }
+  nodes = [maker.node(depth: 2), maker.panel(depth: 0)]
+  Scene { plates: [], letterings: maker.letterings, nodes, seed }
+}
+
 type Maker { rng: random.Rng, plates: List<List<Swatch>> = [], letterings: List<Frame> = [] }
 
 // A plate may have no tiles, or clear ones, or some that overlap.
@@ -61,6 +68,30 @@ fn Maker.node(edit self, depth: Int) -> Node {
     opacity: if @rng.below(6) == 0 { share(edit @rng) } else { one },
     mask: if depth < 2 and @rng.below(mask_odds) == 0 { @nodes(1, depth + 1) } else { none },
   }
+}
+
+fn Maker.panel(edit self, depth: Int) -> Node {
+  var outline = List<Node>(), inside = List<Node>()
+  for _ in 0..[1, 1, 1, 2, 0][@rng.below(5)] {
+    var swatch = @swatch()
+    swatch.color.alpha = one
+    outline.push(plain(:patch(swatch)))
+  }
+
+  for _ in 0..@rng.below(7) {
+    inside.push(match @rng.below(6) {
+      0 if depth < 3 => @panel(depth + 1)
+      0..=2 => plain(:lettering(@lettering()))
+      3 => plain(:patch(@swatch()))
+      else => @node(depth: 1)
+    })
+  }
+
+  Node { ..plain(:group(inside)), mask: outline }
+}
+
+fn plain(take content: Content) -> Node {
+  Node { content, multiplies: false, opacity: one, mask: none }
 }
 
 // One in three is used again, and one new one in eight is far off the page.
