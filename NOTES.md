@@ -16,6 +16,7 @@
    translate.
 4. When two versions are reported to be identical, no pixel differed with the made-up lettering.
 5. The episode's own file is never overwritten, and a failed run leaves no half-written output.
+6. The flattened episode never has more layers than the original.
 
 ## Other rules
 - Art may reach off the page, and plates are cropped to it. A plate with nothing to show isn't drawn,

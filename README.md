@@ -58,7 +58,8 @@ NUMBERs as in `rgba(1/9 0 1/3 1)`.
 ## How it flattens
 
 1. A group is opened if its layers give the same picture without it. That includes most panels with
-   a hard-edged mask, but not a group that's faded or has a soft mask (src/ungroup.stet).
+   a hard-edged mask, but not a group that's faded or has a soft mask (src/ungroup.stet). Each
+   lettering that crosses a panel's edge then needs the mask, so a panel with many stays closed.
 2. Each layer sinks past those that it doesn't overlap, or that multiply when it does too, so that
    fixed layers come together in runs (src/merge.stet).
 3. Each run is baked into a plate of rectangles (src/plates.stet).
@@ -104,7 +105,8 @@ Only tested:
   episodes use each part of the language, and their pixels and lettering are compared with a plain
   model's. A lettering that the parser dropped from the episode would only be noticed here.
 - That a run finishes, with no panic, on long, deep and huge episodes.
-- That layers which could merge do. The result is short, but isn't always the shortest possible.
+- That layers which could merge do, and that the result never has more layers than the episode. It
+  isn't always the shortest possible.
 - That a plate's tiles don't overlap, and that its comment lists the right patches.
 - That the made-up images vary by pixel and by lettering, and that a speckled one mixes clear,
   opaque and translucent pixels. They're random, so a particular one may lack one of the three.

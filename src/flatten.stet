@@ -53,6 +53,8 @@ fn baked(art: Art, region: Area) -> Art {
   claim agree_in(result, art, region)
   claim same_lettering(result, art)
 
+  // An empty mask has no layers, and drawing a plate in it would add one.
+  if art is :group([]) { return art }
   if art.is_fixed() { return :plate(plates.bake(art, region)) }
   match art {
     :plate(_) | :lettering(_) => art

@@ -43,8 +43,10 @@ test "art that never shows is dropped, but lettering never is" {
 
 test "an empty plate stays where it's masked by lettering, or masks it" {
   expect steps(`patch "bleed" 100 0 9 9 #ff0000 mask { lettering "A" 0 0 9 9 }`) == "[bleed]&A"
-  expect steps(`lettering "A" 0 0 9 9 mask {}`) == "A&[]"
+  expect steps(`lettering "A" 0 0 9 9 mask { patch "bleed" 100 0 9 9 #ff0000 }`) == "A&[bleed]"
 }
+
+test "an empty mask gets no plate" { expect steps(`lettering "A" 0 0 9 9 mask {}`) == "A&()" }
 
 test "a patch is listed under the nearest name, unless it only shapes the plate as a mask" {
   patch = "patch 0 0 9 9 #ff0000"
@@ -136,6 +138,18 @@ test "a panel's outline is baked into its art, and stays only on lettering that 
   bang = `lettering "BANG" 30 30 20 20 multiply`
   expect steps("{paper} {panel("#000000", "{room} {hello} {bang}")}")
     == "[paper room] HELLO BANG&[edge]*"
+}
+
+test "a panel stays closed if the copies of its outline would cost more than opening it saves" {
+  (bang, cup) = (`lettering "BANG" 30 30 20 20 `, `patch "cup" 0 0 5 5 #0000ff`)
+  expect steps("{paper} {panel("#000000", "{room} {bang.repeat(2)}")}")
+    == "[paper room] BANG&[edge] BANG&[edge]"
+  expect steps("{paper} {panel("#000000", "{room} {bang.repeat(3)}")}")
+    == "[paper] ([room] BANG BANG BANG)&[edge]"
+  expect steps("{paper} {panel("#000000", "{room} {cup} {bang.repeat(3)}")}")
+    == "[paper room cup] BANG&[edge] BANG&[edge] BANG&[edge]"
+  expect steps("{paper} {panel("#000000", "{room} {cup} {cup} {bang.repeat(4)}")}")
+    == "[paper] ([room cup] BANG BANG BANG BANG)&[edge]"
 }
 
 test "art that a panel cuts off isn't in the way" {

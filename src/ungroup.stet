@@ -58,7 +58,9 @@ fn opened(art: Art, blend: Blend) -> List<Layer>? {
     // Separate layers move more freely, but merging first settles the blends among the fixed ones.
     :group(layers) => loosened(layers, blend) else loosened(merged(layers), blend)
     :masked(:group(layers), mask) if not art.is_fixed() and is_stencil(mask) => {
-      loosened(clipped(merged(layers), mask), blend)
+      runs = merged(layers)
+      if not is_worth_clipping(runs, mask, merged_away: layers.size - runs.size) { return none }
+      loosened(clipped(runs, mask), blend)
     }
     else => none
   }
@@ -102,6 +104,20 @@ fn are_opaque(tiles: [Tile]) -> Bool {
   }
 
   true
+}
+
+// Opening a panel saves its group and its mask, and each of its plates may then merge with one
+// outside. That isn't sure, so they only count as far as merging has already saved layers inside.
+fn is_worth_clipping(runs: [Layer], stencil: Art, merged_away: Int) -> Bool {
+  opening = [Layer { art: stencil, blend: :cover }]
+  added = runs.sum(layer => {
+    if layer.art.is_fixed() or lies_on_solid(layer.art, opening) { return 0 }
+
+    // A second mask needs a group around the layer.
+    if layer.art is :masked(_, _) { 2 } else { 1 }
+  })
+
+  added <= 2 + min(runs.count(layer => layer.art.is_fixed()), merged_away)
 }
 
 // Applies the stencil to each layer that reaches outside it.
