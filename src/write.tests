@@ -15,6 +15,26 @@ test "a group's name and the episode's comments aren't written" {
     == "page 9 9\n\ngroup opacity 1/2 \{\n  lettering \"a\" 0 0 1 1\n}\n"
 }
 
+test "a plate that masks several letterings is written once" {
+  source = """
+    page 9 9
+
+    // from grain
+    plate "plate-1" \{
+      tile 0 0 9 9 #00000080
+    }
+
+    lettering "a" 0 0 1 1 mask \{
+      draw "plate-1"
+    }
+    lettering "b" 5 5 1 1 mask \{
+      draw "plate-1"
+    }
+
+    """
+  expect episode(parse.episode(source.replace("plate-1", "grain"))) == source
+}
+
 test "what's written reads back with the same pixels and lettering" (seed: u64) {
   scene = model.scene(seed)
   read_back = parse.episode(episode(parse.episode(scene.source())))
