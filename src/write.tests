@@ -1,3 +1,4 @@
+import ./flatten
 import ./model
 import ./parse
 
@@ -40,4 +41,17 @@ test "what's written reads back with the same pixels and lettering" (seed: u64) 
   read_back = parse.episode(episode(parse.episode(scene.source())))
   model.expect_same_picture(scene, read_back)
   model.expect_same_lettering(scene, read_back)
+}
+
+test "no plate is written twice, whether or not the episode was flattened" (seed: u64) {
+  original = parse.episode(each(model.scene(seed), model.panel_scene(seed)).source())
+  for text in [episode(original), episode(flatten.flatten(original))] {
+    // Blank lines part the page, each plate and the steps. A plate's own name is left out here.
+    parts = text.split_text("\n\n").map(part => {
+      part.lines().filter(line => not line.starts_with("plate ")).join("\n")
+    })
+
+    plates = parts[1..parts.size - 1]
+    expect Set.of(plates).size == plates.size
+  }
 }
