@@ -21,6 +21,7 @@
 ## Other rules
 - Art may reach off the page, and plates are cropped to it. A plate with nothing to show isn't drawn,
   unless it masks lettering or is masked by it.
+- Plates with the same tiles and the same patch names are written once, and share a name.
 - Lettering is kept even if it can never show. It counts as overlapping all of its declared area,
   even at opacity 0, unless a mask keeps it away from the other layer.
 - A lettering's name may be used again, say for a shadow or a mask, but only with the same area. It

@@ -12,7 +12,11 @@ pub fn episode(episode: Episode) -> Text {
   "page {episode.page.right} {episode.page.bottom}\n\n{writer.plates}{writer.steps}"
 }
 
-type Writer { plates: Text = "", plate_count: Int = 0, steps: Text = "" }
+type Writer {
+  plates: Text = "",
+  plate_names: Map<(List<Text>, Text), Text> = Map(),  // by their sources and their tiles' text
+  steps: Text = "",
+}
 
 fn Writer.add_layers(edit self, layers: [Layer], indent: Str) {
   for layer in layers { @add_layer(layer.art, layer.blend, indent) }
@@ -47,17 +51,15 @@ fn Writer.add_block(edit self, art: Art, indent: Str) {
   @steps.add("{indent}}")
 }
 
-// Returns the plate's name.
+// Returns the plate's name. One that's drawn several times is written once.
 fn Writer.add_plate(edit self, plate: Plate) -> Text {
-  @plate_count += 1
-  name = "plate-{@plate_count}"
-  for sources in plate.sources.chunks(6) { @plates.add("// from {sources.join(", ")}\n") }
-  @plates.add("plate \"{name}\" \{\n")
-  for tile in plate.tiles {
-    @plates.add("  tile {area(tile.area)} {color(tile.color.value)}\n")
-  }
+  tiles = plate.tiles.map(tile => "  tile {area(tile.area)} {color(tile.color.value)}\n").join("")
+  if @plate_names.get((plate.sources, tiles)) is some(known) { return known }
 
-  @plates.add("}\n\n")
+  name = "plate-{@plate_names.size + 1}"
+  @plate_names[(plate.sources, tiles)] = name
+  for sources in plate.sources.chunks(6) { @plates.add("// from {sources.join(", ")}\n") }
+  @plates.add("plate \"{name}\" \{\n{tiles}}\n\n")
   name
 }
 
