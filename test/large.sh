@@ -2,10 +2,12 @@
 # Runs a long episode, the deepest nesting and the largest page through the built program.
 set -eu
 
-# Flattens standard input, and expects this many layers to be left.
+# Flattens standard input, and expects this many layers to be left. Each episode here takes a few
+# seconds at most, and would take several minutes if the work grew with the cube of its size.
 expect_layers() {
   cat > episode
-  "$PROGRAM" flatten episode flat > report
+  timeout 60 "$PROGRAM" flatten episode flat > report \
+    || { echo "flatten failed or ran out of time, where $1 layers were expected"; exit 1; }
   grep -q "^after: $1 layer" report && grep -q '^identical' report || { cat report; exit 1; }
 }
 
@@ -28,6 +30,13 @@ awk 'BEGIN {
     print "patch 300", y + 100, "100 50 #22aa2280 }"
   }
 }' | expect_layers 602
+
+# 8,000 snowflakes lie on a pile of patches and lettering, which gives up one layer at a time.
+awk 'BEGIN {
+  print "page 8000 9"
+  for (i = 0; i < 4000; i++) printf "patch 0 0 8000 9 #%06x lettering \"%d\" 0 0 8000 9\n", i, i
+  for (i = 0; i < 8000; i++) print "patch", i, "0 1 1 #ffffff"
+}' | expect_layers 8,001
 
 # None of these groups can be opened.
 awk 'BEGIN {
