@@ -66,7 +66,8 @@ pub fn merged(take layers: List<Layer>) -> List<Layer> {
   // Only layers that may trade places have done so.
   claim keeps_order(unpacked(result), old layers)
 
-  Split { run: base, rest: above } = take gather(layers, :base)
+  var unchecked = List.filled_by(layers.size, at => Int(at))
+  Split { run: base, rest: above } = take gather(layers, :base, edit unchecked)
   var steps = List<Layer>(), rest = above
   if not base.is_empty() { steps.push(Layer { art: :group(base), blend: :cover }) }
   while rest.first() is some(lowest) {
@@ -81,7 +82,7 @@ pub fn merged(take layers: List<Layer>) -> List<Layer> {
     }
 
     kind: Run = if lowest.art.is_fixed() { :plate(lowest.blend) } else { :lettering }
-    split = gather(rest, kind)
+    split = gather(rest, kind, edit unchecked)
     if kind is :plate(blend) {
       proof run_is_unpacked(steps, split.run, blend)
       steps.push(Layer { art: :group(take split.run), blend })
@@ -104,7 +105,10 @@ type Run = base | plate(Blend) | lettering
 type Split { run: List<Layer> = [], rest: List<Layer> = [] }
 
 // Moves each layer that suits this kind of run to the bottom, if it can get there.
-fn gather(take layers: List<Layer>, kind: Run) -> Split {
+//
+// `unchecked` has a count for each layer, and afterward for each of the rest: only that many at the
+// bottom of the stack could be in its way. A wrong count would cost time, but change no answer.
+fn gather(take layers: List<Layer>, kind: Run, edit unchecked: List<Int>) -> Split {
   claim every probe: Probe {
     every backdrop: Shade {
       painted(result.rest, probe, painted(result.run, probe, backdrop))
@@ -121,7 +125,9 @@ fn gather(take layers: List<Layer>, kind: Run) -> Split {
   claim every layer in result.run { layer.art.is_without_lettering() == (kind != :lettering) }
   claim if kind is :plate(blend) { act_as_one(result.run, blend) }
 
+  counts = replace(edit unchecked, [])
   var split = Split {}
+  var kept_below = List<Int>()  // For each layer, how many of those below it are in the rest.
   for at, layer in take layers {
     // The run and then the rest paint what the layers so far did.
     invariant every probe: Probe {
@@ -141,22 +147,41 @@ fn gather(take layers: List<Layer>, kind: Run) -> Split {
       :lettering => not layer.art.is_fixed()
     }
 
-    if suits and can_pass(layer, split.rest) { split.sink(layer) } else { split.rest.push(layer) }
+    kept_below.push(split.rest.size)
+    var count = kept_below[counts[at]]
+    if suits {
+      found = obstacle(layer, split.rest, count) else {
+        split.sink(layer)
+        continue
+      }
+
+      count = found + 1
+    }
+
+    split.rest.push(layer)
+    unchecked.push(count)
   }
 
   split
 }
 
-fn can_pass(layer: Layer, others: [Layer]) -> Bool {
-  claim if result {
+// Returns the position of a layer that this one can't pass. The first `unchecked` are tried first,
+// so a layer that's held up for many runs isn't compared with all of the others each time.
+fn obstacle(layer: Layer, others: [Layer], unchecked: Int) -> Int? {
+  claim if result is none {
     every other in others { may_trade(other, layer) }
   }
 
   // What's in the way is usually close by in the stack, so the search starts at the top.
-  others.find_last_where(other => {
-    not (layer.blend == :multiply and other.blend == :multiply)
-      and not are_apart(layer.art, other.art)
-  }) is none
+  if others[..unchecked].find_last_where(other => blocks(other, layer)) is some(at) { return at }
+  unchecked + try others[unchecked..].find_last_where(other => blocks(other, layer))
+}
+
+fn blocks(lower: Layer, upper: Layer) -> Bool {
+  claim result or may_trade(lower, upper)
+
+  not (lower.blend == :multiply and upper.blend == :multiply)
+    and not are_apart(upper.art, lower.art)
 }
 
 // Puts a layer that was above the rest below them. Nothing else changes the order of layers.
