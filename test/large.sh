@@ -46,6 +46,16 @@ awk 'BEGIN {
   for (i = 0; i < 1000; i++) print "}"
 }' | expect_layers 2,001
 
+# Each panel is inside the one before, and has its own edge and a patch.
+awk 'BEGIN {
+  print "page 4000 4000"
+  for (i = 0; i < 1000; i++) {
+    printf "group mask { patch %d 0 2000 2000 #000000 } { patch %d %d 50 50 #%06x\n", i, i, i, i
+  }
+  print "lettering \"a\" 0 0 3000 3000"
+  for (i = 0; i < 1000; i++) print "}"
+}' | expect_layers 2,001
+
 # Each lettering is the mask of the one before.
 awk 'BEGIN {
   print "page 9 9"
