@@ -1,6 +1,6 @@
 #!/bin/sh
-# Flattens generated episodes of the shapes that make the most work. Each takes a few seconds at
-# most, and would take minutes if the work grew with the cube of its size.
+# Flattens generated episodes of the shapes that make the most work. Each takes about ten seconds
+# at most, and would take minutes if the work grew with the cube of its size.
 set -eu
 
 expect_in_time() {
@@ -30,4 +30,22 @@ for piles in 1 2 5 40; do
     }
   }' > episode
   expect_in_time "$piles piles"
+done
+
+# Groups nested as deep as they may be, around a lettering, and each with edges of its own. This
+# many in ten have a hard mask, and the others cover or multiply.
+for masked in 0 5; do
+  awk -v seed=1 -v masked="$masked" "$below"'
+  BEGIN {
+    print "page 4000 4000"
+    for (i = 0; i < 1000; i++) {
+      if (below(10) < masked) print "group mask { patch", below(1000), "0 3000 3000 #000000 } {"
+      else print "group", below(4) ? "" : "multiply", "{"
+      area = below(2000) " " below(2000) " 9 9"
+      print "patch", area, "#ff000080 patch", area, "#00ff0080 multiply"
+    }
+    print "lettering \"a\" 0 0 3000 3000 multiply"
+    for (i = 0; i < 1000; i++) print "}"
+  }' > episode
+  expect_in_time "a nest with $masked masks in ten"
 done
