@@ -10,6 +10,12 @@ pub spec fn is_clear_in(art: Art, region: Area) -> Bool {
   }
 }
 
+spec fn is_opaque_in(art: Art, region: Area) -> Bool {
+  every probe: Probe {
+    if region.has(probe.point) { art.shade(probe).is_opaque() }
+  }
+}
+
 pub spec fn agree_in(first: Art, second: Art, region: Area) -> Bool {
   every probe: Probe {
     if region.has(probe.point) { first.shade(probe) == second.shade(probe) }
@@ -27,12 +33,8 @@ pub spec fn is_uniform(art: Art, region: Area) -> Bool {
 
 // Returns true only if the art is opaque all over the region. It may miss that when several patches
 // share the job.
-pub fn is_solid_over(art: Art, region: Area) -> Bool {
-  claim if result {
-    every probe: Probe {
-      if region.has(probe.point) { art.shade(probe).is_opaque() }
-    }
-  }
+fn is_solid_over(art: Art, region: Area) -> Bool {
+  claim if result { is_opaque_in(art, region) }
 
   match art {
     :plate(plate) => are_solid_over(plate.tiles, region)
@@ -81,40 +83,68 @@ fn are_solid_over(tiles: [Tile], region: Area) -> Bool {
 pub fn within(art: Art, region: Area) -> Art? {
   claim if result is some(part) { agree_in(part, art, region) } else { is_clear_in(art, region) }
 
+  Part { art: part, .. } = take try part_within(art, region)
+  part
+}
+
+// `is_solid` is passed up with the art, since finding it again at each depth would be slow.
+type Part { art: Art, is_solid: Bool }
+
+fn part_within(art: Art, region: Area) -> Part? {
+  claim if result is some(part) {
+    agree_in(part.art, art, region) and (not part.is_solid or is_opaque_in(art, region))
+  } else {
+    is_clear_in(art, region)
+  }
+
   match art {
     :plate(plate) => {
       tiles = tiles_within(plate.tiles, region)
-      if tiles.is_empty() { none } else { :plate(Plate { tiles }) }
+      if tiles.is_empty() { return none }
+      is_solid = are_solid_over(tiles, region)
+      Part { art: :plate(Plate { tiles }), is_solid }
     }
-    :lettering(lettering) => if lettering.area.overlaps(region) { art } else { none }
+    :lettering(lettering) => {
+      if lettering.area.overlaps(region) { Part { art, is_solid: false } } else { none }
+    }
     :group(layers) => {
-      parts = layers_within(layers, region)
-      if parts.is_empty() { none } else { :group(parts) }
+      (parts, is_solid) = layers_within(layers, region)
+      if parts.is_empty() { none } else { Part { art: :group(parts), is_solid } }
     }
-    :faded(inner, opacity) => :faded(try within(inner, region), opacity)
+    :faded(inner, opacity) => {
+      part = try part_within(inner, region)
+      Part { art: :faded(take part.art, opacity), is_solid: false }
+    }
     :masked(inner, mask) => {
-      stencil = try within(mask, region)
-      part = try within(inner, region)
-      if is_solid_over(stencil, region) { part } else { :masked(part, stencil) }
+      stencil = try part_within(mask, region)
+      part = try part_within(inner, region)
+      if stencil.is_solid { return part }
+      Part { art: :masked(take part.art, take stencil.art), is_solid: false }
     }
   }
 }
 
-fn layers_within(layers: [Layer], region: Area) -> List<Layer> {
+// Also returns whether one of the layers is solid over the region.
+fn layers_within(layers: [Layer], region: Area) -> (List<Layer>, Bool) {
   claim every probe: Probe {
     if region.has(probe.point) {
-      painted(result, probe, Shade.clear()) == painted(layers, probe, Shade.clear())
+      painted(result.0, probe, Shade.clear()) == painted(layers, probe, Shade.clear())
+        and (not result.1 or painted(layers, probe, Shade.clear()).is_opaque())
     }
   }
 
-  var parts = List<Layer>()
+  var parts = List<Layer>(), is_solid = false
   for layer in layers {
-    part = within(layer.art, region) else continue
-    if layer.blend == :cover and is_solid_over(part, region) { parts.clear() }
-    parts.push(Layer { art: part, blend: layer.blend })
+    part = part_within(layer.art, region) else continue
+    if part.is_solid {
+      is_solid = true
+      if layer.blend == :cover { parts.clear() }
+    }
+
+    parts.push(Layer { art: take part.art, blend: layer.blend })
   }
 
-  parts
+  (parts, is_solid)
 }
 
 fn tiles_within(tiles: [Tile], region: Area) -> List<Tile> {
