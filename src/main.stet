@@ -140,6 +140,20 @@ fn compare_files(first: cli.File, second: cli.File) -> u8 {
 }
 
 fn run(command: Command) -> u8 {
+  // Only `flatten` saves, once, and with its two files in their own roles.
+  claim flatten_file.calls.size <= 1
+  claim before flatten_file(file, out) { command == :flatten(file, out) }
+
+  // The exit code is that of running this command on its files.
+  claim if succeeds {
+    match command {
+      :flatten(_, _) => any flatten_file returned code { code == result }
+      :compare(first, second) => any compare_files(one, other) returned code {
+        one == first and other == second and code == result
+      }
+    }
+  }
+
   match command {
     :flatten(episode, out) => flatten_file(episode, out)
     :compare(first, second) => compare_files(first, second)
@@ -147,6 +161,15 @@ fn run(command: Command) -> u8 {
 }
 
 fn main() -> u8 {
+  // The command that was given is run once, and its exit code is the program's.
+  claim never uses files except [run]
+  claim run.calls.size <= 1
+  claim before run(command) {
+    any cli.read<Options> returned options { options.command == command }
+  }
+
+  claim every run returned code { result == code }
+
   options = cli.read<Options>("comicflat") catch e { return cli.report(e) }
   run(options.command) catch e {
     message = match e {
