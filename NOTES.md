@@ -7,6 +7,12 @@
   is painted on a clear sheet, and that sheet is then blended as one layer.
 - SPEC.md describes art as rectangular patches, so plates are written as rectangles with exact
   colors. No image file is read or written, since its 8-bit channels would round the fractions.
+- Should `compare` also compare the lists of lettering? It goes by the page's size and its pixels, so
+  a version that lacks a hidden or off-page lettering is "identical". `flatten` never drops one.
+- Should `flatten` refuse an OUT that it didn't write? It replaces any file but the episode's own, so
+  `flatten FLAT EPISODE`, with the two names swapped, loses the layered original.
+- How short does the result have to be? A lettering that spans several patches of a panel's outline,
+  as in a slanted panel, keeps that mask even if it's well inside. Finding out would cost more time.
 
 ## Rules that must always hold
 1. Whatever lettering goes in its declared area, the flattened episode has exactly the pixels of
@@ -32,6 +38,4 @@
   NEL and the line and paragraph separators.
 - Where the tiles of a hand-written plate overlap, the later one replaces the earlier.
 - Groups and masks nest at most 1,000 deep, so that the stack can't overflow. Edges fit in 64 bits.
-- The made-up images are the same on every run. `compare` goes by the page's size and its pixels, so
-  it ignores lettering that never shows.
-- An existing OUT is replaced, unless it's the episode's own file.
+- The made-up images are the same on every run.

@@ -29,7 +29,8 @@ that went into it, and then the steps:
 blank, a solid, a translucent and a speckled image, repeated across its area.
 
 The exit code is 0 for success, 1 if `compare` finds a difference, and 2 for a mistake in a file or
-in the command line.
+in the command line, or a file that can't be read or saved. If the report can't be printed, it's 101,
+or 141 for a closed pipe, and OUT has already been saved.
 
 ## The language
 
@@ -66,11 +67,16 @@ NUMBERs as in `rgba(1/9 0 1/3 1)`.
 
 The time depends on the layers, and not on the size of the page. 12,000 layers take about 2 seconds.
 116,000 take 20 seconds in panels, and over a minute if they spill into each other all the way down.
+Two things cost more than the size of the file suggests:
+- Each `draw` costs as much as its plate's tiles. 1,000 draws of 1,000 tiles take 300 MB.
+- Comparing is slow where many letterings lie on top of each other. 200 that all overlap, each with
+  its own edges, take 10 seconds.
 
 ## What's proved, and what isn't
 
 The proofs start from the episode as it was parsed, and are about runs that finish. src/shade.stet
-has the blending formulas, and src/art.stet says how layers make a picture.
+has the blending formulas, and src/art.stet says how layers make a picture. The claims take
+those on trust, along with `Area.has`, which says whether a pixel is in a rectangle.
 
 Proved of flattening, for every episode:
 - Each pixel of the page is exactly the same afterward, for any lettering.
@@ -104,10 +110,11 @@ Only tested:
 - That the text is read correctly, and that what's written passes the check above. Generated
   episodes use each part of the language, and their pixels and lettering are compared with a plain
   model's. A lettering that the parser dropped from the episode would only be noticed here.
-- That a run finishes, with no panic, on long, deep and huge episodes.
+- That a run finishes in time, with no panic, on long, deep and huge episodes.
 - That layers which could merge do, and that the result never has more layers than the episode. It
   isn't always the shortest possible.
-- That a plate's tiles don't overlap, and that its comment lists the right patches.
+- That a plate is written once, that its tiles don't overlap, and that its comment lists the right
+  patches.
 - That the made-up images vary by pixel and by lettering, and that a speckled one mixes clear,
   opaque and translucent pixels. They're random, so a particular one may lack one of the three.
 - The counts that `flatten` prints, and how the pixel and its colors are spelled in a difference.
