@@ -1,18 +1,8 @@
 # Notes
 
 ## Open questions
-- SPEC.md doesn't say what multiplying does where the backdrop is partly clear. This program uses
-  the W3C compositing formula, as art programs do: over nothing, a multiplied layer shows as it is.
-- SPEC.md doesn't say whether a group's layers see what's below the group. Here they don't: a group
-  is painted on a clear sheet, and that sheet is then blended as one layer.
-- SPEC.md describes art as rectangular patches, so plates are written as rectangles with exact
-  colors. No image file is read or written, since its 8-bit channels would round the fractions.
-- Should `compare` also compare the lists of lettering? It goes by the page's size and its pixels, so
-  a version that lacks a hidden or off-page lettering is "identical". `flatten` never drops one.
 - Should `flatten` refuse an OUT that it didn't write? It replaces any file but the episode's own, so
   `flatten FLAT EPISODE`, with the two names swapped, loses the layered original.
-- How short does the result have to be? A lettering that spans several patches of a panel's outline,
-  as in a slanted panel, keeps that mask even if it's well inside. Finding out would cost more time.
 
 ## Rules that must always hold
 1. Whatever lettering goes in its declared area, the flattened episode has exactly the pixels of
@@ -25,6 +15,13 @@
 6. The flattened episode never has more layers than the original.
 
 ## Other rules
+- Multiplying uses the W3C compositing formula: over nothing, a multiplied layer shows as it is.
+- A group is painted on a clear sheet, so its layers don't see what's below the group.
+- Plates are exact text, and no image file is read or written. If one is ever written, it's rounded
+  once, at the very end.
+- `compare` goes by the page's size and its pixels alone, and not by the lists of lettering. So a
+  version that lacks a hidden or off-page lettering is "identical".
+- Lettering that's well inside an outline of several patches may keep that mask.
 - Art may reach off the page, and plates are cropped to it. A plate with nothing to show isn't drawn,
   unless it masks lettering or is masked by it.
 - Plates with the same tiles and the same patch names are written once, and share a name.
