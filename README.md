@@ -13,8 +13,11 @@ steps for the lettering that changes by language. Colors are exact fractions, so
     after: 7 layers, with 3 for lettering
     identical: every pixel, with 4 made-up 4x4 images for each lettering
 
-OUT is in the same language as the episode. It lists the plates, each with the names of the patches
-that went into it, and then the steps:
+OUT is in the same language as the episode, and begins with this line, the *mark*:
+
+    // Made by comicflat flatten, which may replace this file.
+
+It lists the plates, each with the names of the patches that went into it, and then the steps:
 
     draw "plate-1"
     lettering "대사 1" 100 100 260 100

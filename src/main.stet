@@ -6,6 +6,7 @@ import system
 import ./art { Art, Episode, same_lettering }
 import ./compare { Difference, Trial }
 import ./flatten
+import ./mark
 import ./parse
 import ./readback
 import ./regions { agree_in }
@@ -69,7 +70,7 @@ fn flattened_text(original: Episode) -> (Text, Episode) {
   claim same_lettering(:group(result.1.layers), :group(original.layers))
 
   steps = flatten.flatten(original)
-  text = write.episode(steps)
+  text = "{mark.line}\n{write.episode(steps)}"
   flat = parse.episode(text) catch e { panic("the flattened episode doesn't read back: {e}") }
   if not readback.episodes_match(flat, steps) {
     panic("the flattened episode reads back as other steps")

@@ -9,6 +9,7 @@ const episode = """
   """
 
 const identical = "identical: every pixel, with 4 made-up 4x4 images for each lettering\n"
+const mark_line = "// Made by comicflat flatten, which may replace this file."
 
 fn with_tool(scene: fn()) {
   scenarios.run(main, autostart: false, files: [("in", episode)], scene)
@@ -49,6 +50,7 @@ test "flatten writes the plates and the steps, and compares both versions" with 
     }
 
     expect read_file("out") == """
+      {mark_line}
       page 100 100
 
       // from sky, tree
@@ -78,6 +80,7 @@ test "lettering that never shows is still saved" with scenarios {
     write_file("unseen", "{source}patch 0 0 9 9 #ffffff")
     expect run_command("flatten unseen out").exit_code == 0
     expect read_file("out") == """
+      {mark_line}
       page 9 9
 
       plate "plate-1" \{
@@ -109,7 +112,7 @@ test "an existing output is replaced, and one that can't be saved gets no verdic
     write_file("empty", "page 1 1")
     write_file("out", episode)
     expect run_command("flatten empty out").exit_code == 0
-    expect read_file("out") == "page 1 1\n\n"
+    expect read_file("out") == "{mark_line}\npage 1 1\n\n"
     expect run_command("flatten in missing/out") == refusal("missing/out: no such file or folder")
   })
 }
