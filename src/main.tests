@@ -144,3 +144,81 @@ test "the README's example flattens, and so does its output" with scenarios {
     expect run_command("compare rooftop again") == CommandResult { stdout: identical }
   })
 }
+
+const balcony = """
+  page 8 6
+  patch "paper" 0 0 8 6 #ffffff
+  patch "sky" 0 0 8 3 #9fd3f0
+  patch "balloon" 1 1 4 3 #ffffff
+  lettering "대사" 2 2 2 1
+  patch "railing" 0 5 8 1 #333333
+
+  """
+
+// This is how a flattened file looked before there was a mark.
+const unmarked_flat = """
+  page 4 4
+
+  // from paper
+  plate "plate-1" \{
+    tile 0 0 4 4 #ffffff
+  }
+
+  draw "plate-1"
+  lettering "쿵" 1 1 2 2
+
+  """
+
+fn report(before: Int, after: Int) -> CommandResult {
+  counts =
+    "before: {before} layers, with 1 for lettering\nafter: {after} layers, with 1 for lettering"
+  CommandResult { stdout: "{counts}\n{identical}" }
+}
+
+fn not_made_by_flatten(name: Str) -> CommandResult {
+  refusal("{name} wasn't made by flatten, so choose another name or delete it first")
+}
+
+test "with the two names swapped, the layered episode is left alone" with scenarios {
+  with_tool(() => {
+    write_file("ep.comic", balcony)
+    write_file("ep.flat", "")
+    expect run_command("flatten ep.comic ep.flat") == report(5, 2)
+    expect run_command("flatten ep.flat ep.comic") == not_made_by_flatten("ep.comic")
+    expect read_file("ep.comic") == balcony
+    expect run_command("flatten ep.comic ep.flat") == report(5, 2)
+  })
+}
+
+test "a marked file is replaced, even if it's damaged" with scenarios {
+  with_tool(() => {
+    write_file("ep.comic", balcony)
+    write_file("ep.flat", "{mark_line}\r\npage 8 \{\{ cut sho")
+    expect run_command("flatten ep.comic ep.flat") == report(5, 2)
+    expect run_command("compare ep.comic ep.flat") == CommandResult { stdout: identical }
+  })
+}
+
+test "the mark only counts as the whole first line" with scenarios {
+  with_tool(() => {
+    mine = each(
+      "page 4 4\n{mark_line}\npatch 0 0 4 4 #ff0000\n",
+      "{mark_line} But I've edited it since.\n{unmarked_flat}",
+    )
+    write_file("ep.comic", balcony)
+    write_file("mine.comic", mine)
+    expect run_command("flatten ep.comic mine.comic") == not_made_by_flatten("mine.comic")
+    expect read_file("mine.comic") == mine
+  })
+}
+
+test "a file that was flattened before the mark still opens, but isn't replaced" with scenarios {
+  with_tool(() => {
+    write_file("ep.comic", balcony)
+    write_file("old.flat", unmarked_flat)
+    expect run_command("flatten ep.comic old.flat") == not_made_by_flatten("old.flat")
+    expect read_file("old.flat") == unmarked_flat
+    expect run_command("flatten old.flat new.flat") == report(2, 2)
+    expect run_command("compare old.flat new.flat") == CommandResult { stdout: identical }
+  })
+}
