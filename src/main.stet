@@ -79,6 +79,16 @@ fn flattened_text(original: Episode) -> (Text, Episode) {
   (text, flat)
 }
 
+// Whether OUT, when it was looked at, had nothing in it that has to be kept.
+spec fn was_found_replaceable(out: Path) -> Bool {
+  (any io.stat(path) returned found {
+    path == out and (found is none or found?.kind is some(:folder | :pipe | :socket | :char_device))
+  })
+    or every contents: List<u8> {
+      if io.holds(out.display(), contents) { mark.is_replaceable(contents) }
+    }
+}
+
 fn flatten_file(file: cli.File, out: cli.File) -> u8 {
   // The one change is a save of OUT, all at once, after OUT was found not to be the episode.
   claim never uses files except [files.read, io.save]
@@ -89,6 +99,10 @@ fn flatten_file(file: cli.File, out: cli.File) -> u8 {
       and is_durable
       and any io.is_same_file(one, other) returned false { one == file.path() and other == path }
   }
+
+  // Nobody's work is saved over, and what's saved can be replaced by a later run.
+  claim before io.save(path, _, _) { was_found_replaceable(path) }
+  claim before io.save(_, bytes, _) { mark.is_replaceable(bytes) }
 
   // What's saved reads back with the episode's pixels for any lettering, and all of its lettering.
   // It has also been compared with the episode.

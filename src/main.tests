@@ -1,5 +1,8 @@
 // These tests run the real main on a simulated machine.
-import server/scenarios { CommandResult, check_all_or_nothing, read_file, run_command, write_file }
+import server/scenarios {
+  CommandResult, check_all_or_nothing, read_file, read_file_bytes, run_command, write_file,
+}
+import ./model
 
 const episode = """
   page 100 100
@@ -220,5 +223,48 @@ test "a file that was flattened before the mark still opens, but isn't replaced"
     expect read_file("old.flat") == unmarked_flat
     expect run_command("flatten old.flat new.flat") == report(2, 2)
     expect run_command("compare old.flat new.flat") == CommandResult { stdout: identical }
+  })
+}
+
+// Random bytes would never come near the mark, so files are also made of these pieces.
+type Piece = mark | part_of_mark(u8) | line_ending(u8) | part_of_ending(u8) | bom | other(List<u8>)
+
+fn Piece.bytes(self) -> List<u8> {
+  endings = model.line_endings
+  match self {
+    :mark => copy mark_line.bytes
+    :part_of_mark(size) => copy mark_line.bytes[..Int(size) % mark_line.size]
+    :line_ending(at) => copy endings[Int(at) % endings.size].bytes
+    :part_of_ending(at) => {
+      ending = endings[Int(at) % endings.size].bytes
+      copy ending[..ending.size - 1]
+    }
+    :bom => copy "\u{feff}".bytes
+    :other(bytes) => bytes
+  }
+}
+
+// Flattens onto a file that holds these bytes, and expects what the rule says of it.
+fn expect_replaced_only_if_marked(contents: [u8]) {
+  write_file("out", contents)
+  outcome = run_command("flatten in out")
+  is_marked = contents == mark_line.bytes
+    or model.line_endings.any(ending => contents.starts_with(mark_line + ending))
+  if is_marked or contents.is_empty() {
+    expect outcome == report(3, 2)
+    expect run_command("compare in out") == CommandResult { stdout: identical }
+  } else {
+    expect outcome == not_made_by_flatten("out")
+    expect read_file_bytes("out") == copy contents
+  }
+}
+
+test "any file is replaced if it's empty or marked, and is otherwise left alone" (
+  pieces: List<Piece>,
+) with scenarios {
+  with_tool(() => {
+    contents = pieces.flat_map(piece => piece.bytes())
+    expect_replaced_only_if_marked(contents)
+    expect_replaced_only_if_marked(concat([mark_line, contents]))
   })
 }
