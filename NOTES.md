@@ -1,8 +1,7 @@
 # Notes
 
 ## Open questions
-- Should `flatten` refuse an OUT that it didn't write? It replaces any file but the episode's own, so
-  `flatten FLAT EPISODE`, with the two names swapped, loses the layered original.
+None.
 
 ## Rules that must always hold
 1. Whatever lettering goes in its declared area, the flattened episode has exactly the pixels of
@@ -13,6 +12,8 @@
 4. When two versions are reported to be identical, no pixel differed with the made-up lettering.
 5. The episode's own file is never overwritten, and a failed run leaves no half-written output.
 6. The flattened episode never has more layers than the original.
+7. `flatten` never changes a file that has something in it and doesn't begin with the mark.
+8. Whatever `flatten` has saved, it will replace on a later run.
 
 ## Other rules
 - Multiplying uses the W3C compositing formula: over nothing, a multiplied layer shows as it is.
@@ -35,4 +36,9 @@
   NEL and the line and paragraph separators.
 - Where the tiles of a hand-written plate overlap, the later one replaces the earlier.
 - Groups and masks nest at most 1,000 deep, so that the stack can't overflow. Edges fit in 64 bits.
+- The mark's line ends at any of those, or with the file. Nothing may come before it, not even a
+  byte-order mark, and what comes after it doesn't matter.
+- OUT is looked at last, just before it's saved, so a mistake in the episode is reported first.
+- An OUT that's a folder or a named pipe is refused. One such as /dev/null or a terminal has nothing
+  to lose, and is written to. A disk's device counts as a file.
 - The made-up images are the same on every run.

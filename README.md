@@ -28,12 +28,22 @@ It lists the plates, each with the names of the patches that went into it, and t
     draw "plate-3"
     draw "plate-4" multiply
 
+`flatten` only saves if OUT doesn't exist, is empty, or has the mark as its whole first line. For a
+link, it's the file behind it that counts. Any other file, or one that can't be read, is left alone:
+
+    comicflat: rooftop.comic wasn't made by flatten, so choose another name or delete it first
+
+That has two limits:
+- Files that were flattened before there was a mark are refused as OUT like any other. They still
+  open in both commands.
+- A file that's edited by hand and keeps the mark will be replaced. To keep it, delete that line.
+
 `compare FIRST SECOND` compares any two files, and shows a pixel that differs. Each lettering gets a
 blank, a solid, a translucent and a speckled image, repeated across its area.
 
 The exit code is 0 for success, 1 if `compare` finds a difference, and 2 for a mistake in a file or
-in the command line, or a file that can't be read or saved. If the report can't be printed, it's 101,
-or 141 for a closed pipe, and OUT has already been saved.
+in the command line, an OUT that's refused, or a file that can't be read or saved. If the report
+can't be printed, it's 101, or 141 for a closed pipe, and OUT has already been saved.
 
 ## The language
 
@@ -100,6 +110,10 @@ Proved of the files:
 - The only change that the program makes is one save of OUT, by `flatten`. That comes after the
   library has said that OUT isn't the episode's file, and after the comparison has found no
   difference between the episode and the text that's saved.
+- That save is only tried if a look at OUT found it missing, empty or marked, or found something with
+  no contents to lose, such as a folder, a pipe or a terminal. What another program writes there
+  between that look and the end of the save isn't noticed.
+- What's saved has the mark as its first line, and the look at OUT turns down no marked file.
 
 Checked on every run. If one of these fails, the program panics with exit code 101 and saves nothing.
 - Writing the text isn't proved, so `flatten` reads its own output back, and checks that it has the

@@ -89,6 +89,25 @@ spec fn was_found_replaceable(out: Path) -> Bool {
     }
 }
 
+// Reads only the start of OUT, which may be a huge file of any kind.
+fn may_replace(out: Path) -> Bool {
+  claim never uses files except [files.read]
+  claim if succeeds and result { was_found_replaceable(out) }
+
+  // No file is refused that's empty or marked.
+  claim every contents: List<u8> {
+    if succeeds and io.holds(out.display(), contents) and mark.is_replaceable(contents) { result }
+  }
+
+  found = io.stat(out) else return true
+
+  // These have no contents to lose, and a read might wait forever. Saving deals with them.
+  if found.kind is :folder | :pipe | :socket | :char_device { return true }
+  var start = [u8(0); mark.deciding_size]
+  size = io.open(out).read_at(0, edit start)
+  mark.allows_replacing(start[..size])
+}
+
 fn flatten_file(file: cli.File, out: cli.File) -> u8 {
   // The one change is a save of OUT, all at once, after OUT was found not to be the episode.
   claim never uses files except [files.read, io.save]
@@ -129,6 +148,14 @@ fn flatten_file(file: cli.File, out: cli.File) -> u8 {
   difference = compare.difference(original, flat)
   if difference is not none {
     panic("flattening changed the picture. {verdict(difference)}")
+  }
+
+  // This comes last, since OUT may have been written while the episode was being flattened.
+  if not may_replace(out.path()) {
+    name = out.path().display()
+    fail Mistake {
+      message: "{name} wasn't made by flatten, so choose another name or delete it first",
+    }
   }
 
   io.save(out.path(), text)

@@ -110,10 +110,10 @@ test "the episode is never overwritten, and a mistake in it leaves the output al
   })
 }
 
-test "an existing output is replaced, and one that can't be saved gets no verdict" with scenarios {
+test "an earlier output is replaced, and one that can't be saved gets no verdict" with scenarios {
   with_tool(() => {
     write_file("empty", "page 1 1")
-    write_file("out", episode)
+    write_file("out", "{mark_line}\n{episode}")
     expect run_command("flatten empty out").exit_code == 0
     expect read_file("out") == "{mark_line}\npage 1 1\n\n"
     expect run_command("flatten in missing/out") == refusal("missing/out: no such file or folder")
@@ -129,7 +129,7 @@ test "a mistake in the command line exits with 2" with scenarios {
 
 test "whatever fails, the output is the old one or the new one" with scenarios {
   with_tool(() => {
-    write_file("out", "page 1 1")
+    write_file("out", "{mark_line}\npage 1 1")
     check_all_or_nothing("flatten in out")
   })
 }

@@ -1,4 +1,5 @@
 // The mark, which tells the files that `flatten` saved from everyone else's.
+import ./parse
 
 // It's a comment, so a marked file reads like any other episode.
 pub const line = "// Made by comicflat flatten, which may replace this file."
@@ -12,4 +13,14 @@ pub spec fn is_replaceable(contents: [u8]) -> Bool {
       | [0x0a..=0x0d, ..]
       | [0xc2, 0x85, ..]
       | [0xe2, 0x80, 0xa8 | 0xa9, ..]
+}
+
+// This many of a file's first bytes hold the mark and the longest line ending.
+pub const deciding_size = line.size + "\u{2028}".size
+
+pub fn allows_replacing(start: [u8]) -> Bool {
+  claim result == is_replaceable(start)
+
+  rest = start.strip_prefix(line) else return start.is_empty()
+  rest.is_empty() or parse.line_endings.any(ending => rest.starts_with(ending))
 }

@@ -12,6 +12,18 @@ import ./shade { Blend }
 // Everything that walks an episode recurses, so this keeps it within the stack.
 pub const max_nesting = 1000
 
+// All that ends a line. CR LF comes before CR, so that it counts as one ending.
+pub const line_endings: List<Text> = [
+  "\r\n",
+  "\n",
+  "\r",
+  "\u{b}",
+  "\u{c}",
+  "\u{85}",
+  "\u{2028}",
+  "\u{2029}",
+]
+
 const word_bytes =
   ascii_set_where(c => c is 'a'..='z' | 'A'..='Z' | '0'..='9' | '_' | '-' | '.' | '%' | '#')
 
@@ -33,11 +45,8 @@ pub fn episode(text: Str) -> Episode {
 
 // The scanner only ends a comment at LF, so after any other line ending it would hide layers.
 fn with_line_feeds(text: Str) -> Text {
-  var lines = text.replace("\r\n", "\n")
-  for ending in ["\r", "\u{b}", "\u{c}", "\u{85}", "\u{2028}", "\u{2029}"] {
-    lines = lines.replace(ending, "\n")
-  }
-
+  var lines: Text = text
+  for ending in line_endings { lines = lines.replace(ending, "\n") }
   lines
 }
 
