@@ -135,5 +135,7 @@ Only tested:
 - That the made-up images vary by pixel and by lettering, and that a speckled one mixes clear,
   opaque and translucent pixels. They're random, so a particular one may lack one of the three.
 - The counts that `flatten` prints, and how the pixel and its colors are spelled in a difference.
+- That a refused OUT gets its message and exit code, that a marked one does get replaced, and that
+  OUT is looked at only after the flattening. Links, folders, pipes and unreadable files are tried.
 - That the library sees through links and other spellings of the episode's path, and that a crash
   during its save leaves the old OUT or the new one.

@@ -1,6 +1,8 @@
 // These tests run the real main on a simulated machine.
+import file_details
 import server/scenarios {
-  CommandResult, check_all_or_nothing, read_file, read_file_bytes, run_command, write_file,
+  CommandResult, check_all_or_nothing, check_concurrent, read_file, read_file_bytes, run_command,
+  write_file,
 }
 import ./model
 
@@ -266,5 +268,34 @@ test "any file is replaced if it's empty or marked, and is otherwise left alone"
     contents = pieces.flat_map(piece => piece.bytes())
     expect_replaced_only_if_marked(contents)
     expect_replaced_only_if_marked(concat([mark_line, contents]))
+  })
+}
+
+test "each line ending ends the mark's line, but no part of one does" with scenarios {
+  with_tool(() => {
+    for ending in model.line_endings {
+      for size in 0..=ending.size {
+        start = concat([mark_line, ending.bytes[..size]])
+        expect_replaced_only_if_marked(start)
+        expect_replaced_only_if_marked(concat([start, [0xff, 0x00]]))
+      }
+    }
+  })
+}
+
+test "a file that can't be read is left alone, even if it's empty or marked" with scenarios {
+  with_tool(() => {
+    contents = each("", "{mark_line}\n", "a note")
+    write_file("out", contents)
+    file_details.chmod("out", 0o200)
+    expect run_command("flatten in out") == refusal("out: access is denied")
+    expect read_file("out") == contents
+  })
+}
+
+test "two runs can save the same output at once" with scenarios {
+  with_tool(() => {
+    write_file("ep.comic", balcony)
+    check_concurrent("flatten in out", "flatten ep.comic out")
   })
 }
