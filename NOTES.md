@@ -39,6 +39,6 @@ None.
 - The mark's line ends at any of those, or with the file. Nothing may come before it, not even a
   byte-order mark, and what comes after it doesn't matter.
 - OUT is looked at last, just before it's saved, so a mistake in the episode is reported first.
-- An OUT that's a folder or a named pipe is refused. One such as /dev/null or a terminal has nothing
-  to lose, and is written to. A disk's device counts as a file.
+- An OUT that's a folder or a named pipe is refused. /dev/null, a terminal and a piped /dev/stdout
+  have nothing to lose, and are written to. A disk's device counts as a file.
 - The made-up images are the same on every run.
