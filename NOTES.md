@@ -36,7 +36,7 @@ None.
   NEL and the line and paragraph separators.
 - Where the tiles of a hand-written plate overlap, the later one replaces the earlier.
 - Groups and masks nest at most 1,000 deep, so that the stack can't overflow. Edges fit in 64 bits.
-- The mark's line ends at any of those, or with the file. Nothing may come before it, not even a
+- The mark's line ends at any line ending, or with the file. Nothing may come before it, not even a
   byte-order mark, and what comes after it doesn't matter.
 - OUT is looked at last, just before it's saved, so a mistake in the episode is reported first.
 - An OUT that's a folder or a named pipe is refused. /dev/null, a terminal and a piped /dev/stdout
