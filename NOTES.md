@@ -1,7 +1,9 @@
 # Notes
 
 ## Open questions
-None.
+- Should a lettering's image be allowed to be a link that leads out of LETTERING, say to share a
+  sound effect between languages? For now it "can't be read", since the folder comes from a
+  translator, and a link there could put any of our pictures into a published slice.
 
 ## Rules that must always hold
 1. Whatever lettering goes in its declared area, the flattened episode has exactly the pixels of
@@ -14,12 +16,16 @@ None.
 6. The flattened episode never has more layers than the original.
 7. `flatten` never changes a file that has something in it and doesn't begin with the mark.
 8. Whatever `flatten` has saved, it will replace on a later run.
+9. Every pixel of every slice is the episode's exact pixel, rounded once. So an episode and its
+   flattened version give the same slices, or the same problems with lettering.
+10. `render` never changes anything that's already there, and OUT appears whole or not at all, even
+    if the run is killed.
+11. No slice is made unless every lettering has an image that fits its area.
 
 ## Other rules
 - Multiplying uses the W3C compositing formula: over nothing, a multiplied layer shows as it is.
 - A group is painted on a clear sheet, so its layers don't see what's below the group.
-- Plates are exact text, and no image file is read or written. If one is ever written, it's rounded
-  once, at the very end.
+- Plates are exact text. Only `render` reads or writes an image file.
 - `compare` goes by the page's size and its pixels alone, and not by the lists of lettering. So a
   version that lacks a hidden or off-page lettering is "identical".
 - Lettering that's well inside an outline of several patches may keep that mask.
@@ -38,7 +44,16 @@ None.
 - Groups and masks nest at most 1,000 deep, so that the stack can't overflow. Edges fit in 64 bits.
 - The mark's line ends at any line ending, or with the file. Nothing may come before it, not even a
   byte-order mark, and what comes after it doesn't matter.
-- OUT is looked at last, just before it's saved, so a mistake in the episode is reported first.
-- An OUT that's a folder or a named pipe is refused. /dev/null, a terminal and a piped /dev/stdout
-  have nothing to lose, and are written to. A disk's device counts as a file.
+- `flatten` looks at OUT last, just before it's saved, so a mistake in the episode is reported first.
+- `flatten` refuses an OUT that's a folder or a named pipe. /dev/null, a terminal and a piped
+  /dev/stdout have nothing to lose, and are written to. A disk's device counts as a file.
 - The made-up images are the same on every run.
+- `render` stops at the first of these: a mistake in the episode, a page that's too large, problems
+  with lettering, and something at OUT. The folder that's to hold OUT has to exist.
+- LETTERING is only looked in for the episode's own names. If it's missing, each "has no image", and
+  an episode with no lettering renders anyway. A link to nothing "has no image" too, and a name
+  that's too long for the disk "can't be read".
+- An image is centered in its whole declared area, even if some of that is off the page.
+- A PNG is damaged if any checksum is wrong, if it has too few or too many pixels, or if it's cut
+  short. One that's both damaged and too large "can't be read". Spare bytes after its compressed
+  pixels or after its end are ignored, and an animated one gives its still image.
