@@ -1,8 +1,9 @@
-// The color of one pixel, with no rounding.
+// The color of one pixel. Nothing is rounded until it's turned into bytes, by `rounded`.
 part proofs/color
 
 import big { Nat }
 import ./fraction { Fraction, divided }
+import ./image { Pixel }
 import ./shade { Blend, Shade, Terms }
 
 pub type Channel = red | green | blue
@@ -89,6 +90,36 @@ pub fn Color.of_bytes(red: u8, green: u8, blue: u8, alpha: u8) -> Color {
     Fraction.of_byte(blue),
     Fraction.of_byte(alpha),
   )
+}
+
+// This has the value that `of_bytes` gives. It isn't reduced, so it's much quicker to make.
+pub fn Color.of_pixel(pixel: Pixel) -> Color {
+  alpha = u64(pixel.alpha)
+  Color {
+    red: Nat.from_u64(pixel.red * alpha),
+    green: Nat.from_u64(pixel.green * alpha),
+    blue: Nat.from_u64(pixel.blue * alpha),
+    alpha: Nat.from_u64(255 * alpha),
+    whole: Nat.from_u64(255 * 255),
+  }
+}
+
+pub fn Color.rounded(self) -> Pixel {
+  alpha = nearest_byte(@alpha, @whole)
+  if alpha == 0 { return image.clear }
+  Pixel {
+    red: nearest_byte(@red, @alpha),
+    green: nearest_byte(@green, @alpha),
+    blue: nearest_byte(@blue, @alpha),
+    alpha,
+  }
+}
+
+// Returns the nearest number of 255ths to the fraction, with halves going up.
+fn nearest_byte(numerator: Nat, denominator: Nat) -> u8 {
+  halves = numerator.mul(Nat.from_u64(510)).div_rem(denominator) else panic("a denominator isn't 0")
+  count = halves.quotient.to_u64() else panic("a fraction is at most 1")
+  u8((count + 1) / 2)
 }
 
 // Returns red, green, blue and alpha, as `of` takes them.

@@ -50,3 +50,30 @@ test "colors are the same only if each channel and the alpha are, in whatever te
   expect not Color.of_bytes(0, 0, 0, 40).is_same_as(Color.of_bytes(0, 0, 0, 41))
   expect Color.of_bytes(1, 2, 3, 0).is_same_as(Color.clear())
 }
+
+fn gray_of(value: Fraction, alpha: Fraction) -> Color { Color.of(value, value, value, alpha) }
+
+test "a color goes to the nearest bytes, with halves going up" {
+  expect gray_of(share(1, 2), share(1, 2)).rounded()
+    == Pixel { red: 128, green: 128, blue: 128, alpha: 128 }
+  expect gray_of(share(1, 510), share(1, 510)).rounded()
+    == Pixel { red: 1, green: 1, blue: 1, alpha: 1 }
+  expect gray_of(share(1, 511), share(509, 510)).rounded()
+    == Pixel { red: 0, green: 0, blue: 0, alpha: 255 }
+
+  // A float couldn't tell this from a half.
+  just_under_half = share(u64(1) << 62, (u64(1) << 63) + 1)
+  expect gray_of(just_under_half, just_under_half).rounded()
+    == Pixel { red: 127, green: 127, blue: 127, alpha: 127 }
+}
+
+test "a color whose alpha comes to 0 loses its channels" {
+  expect gray_of(share(1, 1), share(1, 511)).rounded() == image.clear
+  expect Color.clear().rounded() == image.clear
+}
+
+test "a pixel's color is exact, and rounds to the same pixel" (pixel: Pixel) {
+  color = Color.of_pixel(pixel)
+  expect color.reduced() == Color.of_bytes(pixel.red, pixel.green, pixel.blue, pixel.alpha)
+  expect color.rounded() == if pixel.alpha == 0 { image.clear } else { pixel }
+}
