@@ -35,6 +35,19 @@ pub fn bytes_of(row: [Pixel]) -> List<u8> {
   bytes
 }
 
+pub fn pixels_of(bytes: [u8]) -> List<Pixel> {
+  require bytes.size % 4 == 0
+
+  List.filled_by(bytes.size / 4, x => {
+    Pixel {
+      red: bytes[4 * x],
+      green: bytes[4 * x + 1],
+      blue: bytes[4 * x + 2],
+      alpha: bytes[4 * x + 3],
+    }
+  })
+}
+
 test "the checksum is that of the bytes, row by row" {
   rows: List<List<Pixel>> = [[Pixel { red: 1, green: 2, blue: 3, alpha: 4 }], [clear]]
   expect Image.new(1, rows).checksum() == crc.crc32(0, [1, 2, 3, 4, 0, 0, 0, 0])
