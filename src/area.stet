@@ -9,6 +9,10 @@ pub fn Area.has(self, point: Point) -> Bool {
   @left <= point.x < @right and @top <= point.y < @bottom
 }
 
+pub fn Area.width(self) -> Int { @right - @left }
+
+pub fn Area.height(self) -> Int { @bottom - @top }
+
 pub fn Area.corner(self) -> Point { Point { x: @left, y: @top } }
 
 pub fn Area.overlaps(self, other: Area) -> Bool {
