@@ -6,6 +6,7 @@ import ./area { Area, Point }
 import ./art { Art, Episode, Inks, Lettering }
 import ./color { Color }
 import ./fraction { Fraction }
+import ./image
 
 pub const page_size = 6
 
@@ -146,7 +147,7 @@ fn rgba(edit rng: random.Rng) -> Rgba {
 }
 
 // Some names look like a comment, an escape or a name that the writer gives to a plate.
-fn name_of(id: Int) -> Text { ["plate-", "대사 ", "// ", " \\"][id % 4] + "{id + 1}" }
+pub fn name_of(id: Int) -> Text { ["plate-", "대사 ", "// ", " \\"][id % 4] + "{id + 1}" }
 
 pub fn Scene.source(self) -> Text {
   var rng = random.new(@seed), text = "page {page_size} {page_size}\n"
@@ -326,6 +327,70 @@ pub fn expect_same_picture(scene: Scene, episode: Episode) {
         == scene.pixel_of(scene.nodes, point, model_inks).color()
     }
   }
+}
+
+// Makes an image for each lettering, of any size that fits. Many pixels repeat the one before.
+pub fn Scene.images(self) -> List<image.Image> {
+  var rng = random.new(@seed), images = List<image.Image>(), pixel = image.clear
+  for box in @letterings {
+    width = if rng.below(2) == 0 { box.width } else { 1 + rng.below(box.width) }
+    height = if rng.below(2) == 0 { box.height } else { 1 + rng.below(box.height) }
+    var rows = List.filled(height, List<image.Pixel>())
+    for edit row in rows {
+      for _ in 0..width {
+        if rng.below(2) == 0 { pixel = any_pixel(edit rng) }
+        row.push(pixel)
+      }
+    }
+
+    images.push(image.Image.new(width, rows))
+  }
+
+  images
+}
+
+fn any_pixel(edit rng: random.Rng) -> image.Pixel {
+  image.Pixel {
+    red: u8(rng.below(256)),
+    green: u8(rng.below(256)),
+    blue: u8(255 * rng.below(2)),
+    alpha: u8([0, 1, 255, rng.below(256), rng.below(256)][rng.below(5)]),
+  }
+}
+
+// An image moves in from the near side for as long as the far margin would be no smaller.
+fn near_margin(room: Int, size: Int) -> Int {
+  var near = 0
+  while room - size - (near + 1) >= near + 1 { near += 1 }
+  near
+}
+
+fn ink_at(box: Frame, picture: image.Image, point: Point) -> Rgba {
+  row = picture.rows.get(point.y - box.y - near_margin(box.height, picture.height()))
+  pixel = row?.get(point.x - box.x - near_margin(box.width, picture.width)) else image.clear
+  parts =
+    [pixel.red, pixel.green, pixel.blue, pixel.alpha].map(above => Share { above, below: 255 })
+  Rgba { red: parts[0], green: parts[1], blue: parts[2], alpha: parts[3] }
+}
+
+// Counts the halfway marks between bytes that the number has reached.
+fn Ratio.byte(self) -> u8 {
+  var byte = 0
+  while @above.mul_int(510).compare(@below.mul_int(2 * byte + 1)) >= 0 { byte += 1 }
+  u8(byte)
+}
+
+// Returns the rows of the whole page, as they should be published.
+pub fn Scene.rendered(self) -> List<List<image.Pixel>> {
+  images = @images()
+  List.filled_by(page_size, y => List.filled_by(page_size, x => {
+    point = Point { x, y }
+    inks = List.filled_by(images.size, id => ink_at(@letterings[id], images[id], point))
+    exact = @pixel_of(@nodes, point, inks)
+    (bytes, alpha) = (exact.channels.map(channel => channel.byte()), exact.alpha.byte())
+    if alpha == 0 { return image.Pixel { red: 0, green: 0, blue: 0, alpha: 0 } }
+    image.Pixel { red: bytes[0], green: bytes[1], blue: bytes[2], alpha }
+  }))
 }
 
 // Lists each use of a lettering, whether or not it can show.
