@@ -1,19 +1,24 @@
 // The command. Only this module reads or writes anything.
 import cli
+import file_trees
 import io
 import scan
 import system
+import ./area { Area }
 import ./art { Art, Episode, same_lettering }
 import ./compare { Difference, Trial }
 import ./flatten
 import ./mark
 import ./parse
+import ./png
 import ./readback
 import ./regions { agree_in }
+import ./render { SliceHeight }
+import ./translation { Entry, Translation }
 import ./write
 
-// Only `flatten_file` can change a file, so its claims cover all that's ever saved.
-claim never uses files except [files.read, flatten_file]
+// Only these two can change a file, so their claims cover all that's ever saved.
+claim never uses files except [files.read, flatten_file, render_file]
 
 // Merges a comic's fixed layers ahead of time, and leaves a few steps for its lettering.
 data Options { command: Command }
@@ -21,8 +26,15 @@ data Options { command: Command }
 type Command =
   | flatten(episode: cli.File, out: cli.File)   // write the plates and the remaining steps to OUT
   | compare(first: cli.File, second: cli.File)  // compare two versions, with made-up lettering
+  // save a translation as PNG slices in the new folder OUT
+  | render(episode: cli.File, lettering: cli.File, out: cli.File, Slicing)
+
+data Slicing {
+  height: SliceHeight = 1280,  // how tall each slice is
+}
 
 Options is cli.Cli { command as "COMMAND" }
+Slicing is cli.Cli { height as "--slice HEIGHT" }
 
 type Mistake { message: Text }
 
@@ -181,10 +193,71 @@ fn compare_files(first: cli.File, second: cli.File) -> u8 {
   if difference is none { 0 } else { 1 }
 }
 
+// The name is data, so a link is only followed to another file in the folder.
+fn look_up(folder: Path, name: Str) -> Entry {
+  path: Path = "{folder}/{name}"
+  {
+    found = io.stat(path) else return :missing
+
+    // Reading a pipe or a device might never end.
+    if found.kind is :file { :file(io.read(path)) } else { :unreadable }
+  } catch _ {
+    :unreadable
+  }
+}
+
+fn slices_of(page: Area, height: SliceHeight) -> List<Area> {
+  render.slices(page, height) catch reason {
+    message = match reason {
+      :too_wide => "the page is over {render.max_width.with_commas()} pixels wide"
+      :too_many_slices => "the page needs over {render.max_slices} slices at --slice {height}"
+    }
+
+    fail Mistake { message }
+  }
+}
+
+fn already_exists(out: Path) -> Mistake {
+  Mistake { message: "{out.display()} already exists, so choose another name or delete it first" }
+}
+
+// Returns a line for each slice. One slice at a time is held in memory.
+fn save_slices(out: Path, picture: Art, slices: [Area], language: Translation) -> List<Text> {
+  var lines = List<Text>()
+  options = system.TreeOptions { max_total_bytes: system.no_limit, mode: 0o666 }
+  file_trees.save_tree_with(out, options, tree => {
+    for at, slice in slices {
+      name = "{(at + 1).zero_pad(3)}.png"
+      pixels = render.image_of(picture, slice, language)
+      tree.add_file(name, add => add(png.encode(pixels)))
+      lines.push("{name} {pixels.width}x{pixels.height()} {pixels.checksum().hex(8)}")
+    }
+  }) catch e {
+    if e.code == "exists" { fail already_exists(out) }
+    fail Mistake { message: "{out.display()}: {e.reason}" }
+  }
+
+  lines
+}
+
+fn render_file(file: cli.File, lettering: cli.File, out: cli.File, height: SliceHeight) -> u8 {
+  episode = read_episode(file)
+  slices = slices_of(episode.page, height)
+  picture = Art.group(take episode.layers)
+  language = translation.load(picture, name => look_up(lettering.path(), name))
+  if io.exists(out.path()) { fail already_exists(out.path()) }
+  for line in save_slices(out.path(), picture, slices, language) { Console.print(line) }
+  0
+}
+
 fn run(command: Command) -> u8 {
-  // Only `flatten` saves, once, and with its two files in their own roles.
+  // Only `flatten` and `render` save, once, and with their files in their own roles.
   claim flatten_file.calls.size <= 1
   claim before flatten_file(file, out) { command == :flatten(file, out) }
+  claim render_file.calls.size <= 1
+  claim before render_file(file, lettering, out, height) {
+    command == :render(file, lettering, out, Slicing { height })
+  }
 
   // The exit code is that of running this command on its files.
   claim if succeeds {
@@ -193,12 +266,15 @@ fn run(command: Command) -> u8 {
       :compare(first, second) => any compare_files(one, other) returned code {
         one == first and other == second and code == result
       }
+      :render(_, _, _, _) => any render_file returned code { code == result }
     }
   }
 
   match command {
     :flatten(episode, out) => flatten_file(episode, out)
     :compare(first, second) => compare_files(first, second)
+    :render(episode, lettering, out, slicing) =>
+      render_file(episode, lettering, out, slicing.height)
   }
 }
 
@@ -217,6 +293,13 @@ fn main() -> u8 {
     message = match e {
       Mistake(mistake) => mistake.message
       io.Error(error) => "{error.unquoted()}"
+      translation.Incomplete(incomplete) => {
+        for (lettering, problem) in incomplete.problems {
+          io.print_error("comicflat: {problem.message(lettering)}")
+        }
+
+        return 2
+      }
     }
 
     io.report(2, "comicflat: {system.unquoted_line(message)}")
