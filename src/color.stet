@@ -92,8 +92,22 @@ pub fn Color.of_bytes(red: u8, green: u8, blue: u8, alpha: u8) -> Color {
   )
 }
 
+spec fn byte_of(pixel: Pixel, channel: Channel) -> u8 {
+  match channel {
+    :red => pixel.red
+    :green => pixel.green
+    :blue => pixel.blue
+  }
+}
+
+pub spec fn shade_of(pixel: Pixel, channel: Channel) -> Shade {
+  shade_of_bytes(byte_of(pixel, channel), pixel.alpha)
+}
+
 // This has the value that `of_bytes` gives. It isn't reduced, so it's much quicker to make.
 pub fn Color.of_pixel(pixel: Pixel) -> Color {
+  claim every channel: Channel { result.shade(channel) == shade_of(pixel, channel) }
+
   alpha = u64(pixel.alpha)
   Color {
     red: Nat.from_u64(pixel.red * alpha),
@@ -104,7 +118,30 @@ pub fn Color.of_pixel(pixel: Pixel) -> Color {
   }
 }
 
+// 255 times the fraction is at least `byte` - 1/2, and is less than `byte` + 1/2.
+spec fn is_nearest(byte: Int, numerator: Int, denominator: Int) -> Bool {
+  (2 * byte - 1) * denominator <= 2 * 255 * numerator < (2 * byte + 1) * denominator
+}
+
+// The pixel's alpha and this channel are the exact ones, rounded once.
+pub spec fn is_rounding_of(pixel: Pixel, channel: Channel, exact: Shade) -> Bool {
+  is_nearest(pixel.alpha, exact.terms.alpha, exact.terms.whole)
+    and if pixel.alpha == 0 {
+      byte_of(pixel, channel) == 0
+    } else {
+      is_nearest(byte_of(pixel, channel), exact.terms.tone, exact.terms.alpha)
+    }
+}
+
 pub fn Color.rounded(self) -> Pixel {
+  claim every channel: Channel { is_rounding_of(result, channel, @shade(channel)) } by {
+    nearest_in_lowest_terms(@terms(channel), byte_of(result, channel), result.alpha)
+  }
+
+  // Solid art never turns translucent, and nothing appears where the page is clear.
+  claim if @is_opaque() { result.alpha == 255 }
+  claim if @is_clear() { result == image.clear }
+
   alpha = nearest_byte(@alpha, @whole)
   if alpha == 0 { return image.clear }
   Pixel {
@@ -117,6 +154,8 @@ pub fn Color.rounded(self) -> Pixel {
 
 // Returns the nearest number of 255ths to the fraction, with halves going up.
 fn nearest_byte(numerator: Nat, denominator: Nat) -> u8 {
+  claim is_nearest(result, numerator.value(), denominator.value())
+
   halves = numerator.mul(Nat.from_u64(510)).div_rem(denominator) else panic("a denominator isn't 0")
   count = halves.quotient.to_u64() else panic("a fraction is at most 1")
   u8((count + 1) / 2)

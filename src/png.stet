@@ -129,6 +129,8 @@ fn Png.check_rows(self) {
 }
 
 pub fn Png.decode(self) -> Image {
+  claim result.width == @width and result.rows.size == @height
+
   var stored = streams.Buffer.new(), rows = List<List<Pixel>>()
   var above = List.filled(4 * @width, u8(0))
   @each_piece(piece => {
@@ -142,6 +144,7 @@ pub fn Png.decode(self) -> Image {
     panic("a stream that was checked is damaged: {e}")
   }
 
+  if rows.size != @height { panic("a stream that was checked has another height") }
   Image.new(@width, rows)
 }
 

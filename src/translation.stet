@@ -1,8 +1,10 @@
 // One language's images, each in its place on the page.
 import ./area { Area, Point }
-import ./art { Art, Lettering }
+import ./art { Art, Lettering, Probe }
+import ./color
 import ./image { Image, Pixel }
 import ./png
+import ./shade { Shade }
 
 // What a language's folder has for a lettering.
 pub type Entry = missing | unreadable | file(List<u8>)
@@ -15,13 +17,50 @@ pub type Incomplete { pub problems: List<(Lettering, Problem)> }
 pub type Translation { images: Map<Text, Centered> }
 
 // An image in the middle of its lettering's area.
-pub type Centered { image: Image, area: Area }
-  claim @image.width <= @area.width() and @image.height() <= @area.height()
+type Centered { image: Image, area: Area }
+  claim @image.width <= @area.right - @area.left and @image.height() <= @area.bottom - @area.top
+
+// Each of the picture's letterings has an image in its declared area, even if it never shows.
+pub spec fn Translation.is_complete_for(self, picture: Art) -> Bool {
+  every lettering: Lettering {
+    if picture.uses_of(lettering) > 0 { @images.get(lettering.name)?.area == lettering.area }
+  }
+}
+
+// The probe's lettering is this language's.
+pub spec fn Translation.is_used(self, probe: Probe) -> Bool {
+  every name: Text { probe.ink(name) == @shade(name, probe) }
+}
+
+pub spec fn Translation.shade(self, name: Text, probe: Probe) -> Shade {
+  centered = @images.get(name) else return Shade.clear()
+  color.shade_of(centered.pixel(probe.point), probe.channel)
+}
+
+// The gap to the left of an image or above it. The other gap is the same, or one pixel more.
+spec fn margin(room: Int, size: Int) -> Int {
+  claim if size <= room { 0 <= result <= room - size - result <= result + 1 }
+
+  (room - size) / 2
+}
+
+spec fn Centered.pixel(self, point: Point) -> Pixel {
+  x = point.x - @area.left - margin(@area.right - @area.left, @image.width)
+  y = point.y - @area.top - margin(@area.bottom - @area.top, @image.rows.size)
+  row = @image.rows.get(y) else return image.clear
+  row.get(x) else image.clear
+}
 
 // `look_up` is given the name of each image's file, once. Fails if any lettering has a problem.
 pub fn load(picture: Art, look_up: fn(Str) -> Entry) -> Translation {
+  claim if succeeds { result.is_complete_for(picture) }
+
   var images = Map<Text, Centered>(), problems = List<(Lettering, Problem)>()
-  for lettering in by_name(picture) {
+  letterings = by_name(picture)
+  for at, lettering in letterings {
+    invariant not problems.is_empty()
+      or every done in letterings[..at] { images.get(done.name)?.area == done.area }
+
     if images.has(lettering.name) { panic("a lettering's name has one area") }
     images[lettering.name] = image_for(lettering, look_up) catch problem {
       problems.push((lettering, problem))
@@ -35,6 +74,8 @@ pub fn load(picture: Art, look_up: fn(Str) -> Entry) -> Translation {
 
 // Lists each lettering once. Text is compared by its UTF-8, which is the order of its code points.
 fn by_name(picture: Art) -> List<Lettering> {
+  claim every lettering: Lettering { result.has(lettering) == (picture.uses_of(lettering) > 0) }
+
   Set.of(picture.letterings()).keys().sorted_by(lettering => lettering.name[..])
 }
 
@@ -66,12 +107,23 @@ pub fn Problem.message(self, lettering: Lettering) -> Text {
   "lettering \"{lettering.name}\" {complaint}"
 }
 
-pub fn Translation.image(self, name: Text) -> read Centered {
-  @images.get(name) else panic("each lettering has an image")
+// Returns the lettering's pixels in one row of the region.
+pub fn Translation.row(self, name: Text, region: Area, y: Int) -> List<Pixel> {
+  claim result.size == region.right - region.left
+  claim every probe: Probe {
+    if probe.point.y == y and region.left <= probe.point.x < region.right {
+      color.shade_of(result[probe.point.x - region.left], probe.channel) == @shade(name, probe)
+    }
+  }
+
+  centered = @images.get(name) else panic("each lettering has an image")
+  List.filled_by(region.width(), across => centered.pixel_at(Point { x: region.left + across, y }))
 }
 
 // It's clear all around the image.
-pub fn Centered.pixel_at(self, point: Point) -> Pixel {
+fn Centered.pixel_at(self, point: Point) -> Pixel {
+  claim result == @pixel(point)
+
   if not @area.has(point) { return image.clear }
   x = point.x - @area.left - (@area.width() - @image.width) / 2
   y = point.y - @area.top - (@area.height() - @image.height()) / 2

@@ -25,11 +25,9 @@ fn messages(layers: Str, folder: [(Text, Entry)]) -> List<Text> {
 // Shows where an image of this size lands on the page.
 fn placed(area: Str, width: Size, height: Size) -> Text {
   translation = loaded("lettering \"a\" {area}", [("a.png", numbered(width, height))])
-  List
-    .filled_by(4, y => {
-      List.filled_by(5, x => "{translation.image("a").pixel_at(Point { x, y }).red}").join("")
-    })
-    .join(" ")
+  page = Area { left: 0, top: 0, right: 5, bottom: 4 }
+  rows = List.filled_by(4, y => translation.row("a", page, y))
+  rows.map(row => row.map(pixel => "{pixel.red}").join("")).join(" ")
 }
 
 test "an image is centered, with any odd spare pixel at the right or the bottom" {

@@ -38,3 +38,9 @@ proof fn bytes_are_255ths(value_byte: u8, alpha_byte: u8) {
     shade.through_of_lowest(solid, mask)
   }
 }
+
+proof fn nearest_in_lowest_terms(terms: Terms, value: Int, alpha: Int) {
+  spec lowest = terms.lowest().terms
+  claim is_nearest(alpha, terms.alpha, terms.whole) == is_nearest(alpha, lowest.alpha, lowest.whole)
+  claim is_nearest(value, terms.tone, terms.alpha) == is_nearest(value, lowest.tone, lowest.alpha)
+}
