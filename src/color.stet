@@ -133,6 +133,13 @@ pub spec fn is_rounding_of(pixel: Pixel, channel: Channel, exact: Shade) -> Bool
     }
 }
 
+// There's only one rounding, so two versions that have the same exact pixels have the same bytes.
+pub proof fn rounding_is_unique(exact: Color, one: Pixel, other: Pixel) {
+  require every channel: Channel { is_rounding_of(one, channel, exact.shade(channel)) }
+  require every channel: Channel { is_rounding_of(other, channel, exact.shade(channel)) }
+  claim one == other
+}
+
 pub fn Color.rounded(self) -> Pixel {
   claim every channel: Channel { is_rounding_of(result, channel, @shade(channel)) } by {
     nearest_in_lowest_terms(@terms(channel), byte_of(result, channel), result.alpha)

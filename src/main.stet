@@ -223,13 +223,35 @@ fn already_exists(out: Path) -> Mistake {
 
 // Returns a line for each slice. One slice at a time is held in memory.
 fn save_slices(out: Path, picture: Art, slices: [Area], language: Translation) -> List<Text> {
+  // No slice is made unless every lettering has an image that fits its area.
+  proved require language.is_complete_for(picture)
+
+  // The one change is a new folder at OUT, which replaces nothing and appears all at once.
+  claim never uses files except [file_trees.save_tree_with, file_trees.TreeWriter.add_file]
+  claim file_trees.save_tree_with.calls.size <= 1
+  claim if succeeds { file_trees.save_tree_with returned _ }
+  claim before file_trees.save_tree_with(path, rules, _) {
+    path == out and rules.durable and not rules.replace_target and not rules.allow_empty_target
+  }
+
+  // The files are numbered from 1, and each is encoded from its own slice's exact pixels.
+  claim before file_trees.TreeWriter.add_file(_, name, _, _) {
+    slices.get(file_trees.TreeWriter.add_file.calls.size) is some(slice)
+      and name == "{(file_trees.TreeWriter.add_file.calls.size + 1).zero_pad(3)}.png"
+      and last png.encode(pixels) returned _
+      and render.is_image_of(pixels, picture, slice, language)
+  }
+
+  claim if succeeds { file_trees.TreeWriter.add_file.calls.size == slices.size }
+
   var lines = List<Text>()
   options = system.TreeOptions { max_total_bytes: system.no_limit, mode: 0o666 }
   file_trees.save_tree_with(out, options, tree => {
     for at, slice in slices {
       name = "{(at + 1).zero_pad(3)}.png"
       pixels = render.image_of(picture, slice, language)
-      tree.add_file(name, add => add(png.encode(pixels)))
+      file = png.encode(pixels)
+      tree.add_file(name, add => add(file))
       lines.push("{name} {pixels.width}x{pixels.height()} {pixels.checksum().hex(8)}")
     }
   }) catch e {
@@ -241,6 +263,24 @@ fn save_slices(out: Path, picture: Art, slices: [Area], language: Translation) -
 }
 
 fn render_file(file: cli.File, lettering: cli.File, out: cli.File, height: SliceHeight) -> u8 {
+  // The one save is of this episode's whole page, with the lettering that was loaded for it.
+  claim never uses files except [files.read, save_slices]
+  claim save_slices.calls.size <= 1
+  claim before save_slices(path, art, areas, images) {
+    path == out.path()
+      and (any io.exists(name) returned false { name == path })
+      and (any translation.load(_, _) returned loaded { identical(loaded, images) })
+      and any read_episode(source) returned read {
+        source == file
+          and art == :group(read.layers)
+          and render.are_slices(areas, read.page, height)
+      }
+  }
+
+  // Nothing is printed until all of the slices are saved.
+  claim before Console.print(_) { save_slices returned _ }
+  claim if succeeds { result == 0 and save_slices returned _ }
+
   episode = read_episode(file)
   slices = slices_of(episode.page, height)
   picture = Art.group(take episode.layers)

@@ -1,4 +1,6 @@
 // Cuts a page into slices, and works out their pixels in one language.
+part proofs/render
+
 import ./area { Area, Point }
 import ./art { Art, Inks, Lettering, Probe }
 import ./color { Channel, Color }
@@ -213,15 +215,4 @@ fn even_pixel(part: Art, region: Area, names: [Text], pixels: [Pixel]) -> Pixel 
 
   proof only_named_inks_count(part, names, inks)
   part.color_at(region.corner(), inks).rounded()
-}
-
-proof fn only_named_inks_count(part: Art, names: [Text], inks: Inks) {
-  require has_names(names, part)
-  claim every probe: Probe {
-    if every name in names { probe.ink(name) == Probe { ..probe, inks }.ink(name) } {
-      part.shade(probe) == part.shade(Probe { ..probe, inks })
-    }
-  } by {
-    art.other_inks_are_ignored(part, probe, inks)
-  }
 }
