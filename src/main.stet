@@ -199,8 +199,10 @@ fn look_up(folder: Path, name: Str) -> Entry {
   {
     found = io.stat(path) else return :missing
 
-    // Reading a pipe or a device might never end.
-    if found.kind is :file { :file(io.read(path)) } else { :unreadable }
+    // Reading a pipe or a device might never end, and a file of another kind may be huge.
+    if found.kind is not :file { return :unreadable }
+    start = io.open(path).read_exact(0, png.signature.size) else return :unreadable
+    if start == png.signature { :file(io.read(path)) } else { :unreadable }
   } catch _ {
     :unreadable
   }

@@ -5,7 +5,7 @@ import gzip
 import streams
 import ./image { Image, Pixel }
 
-const signature: [u8; 8] = [0x89, 'P', 'N', 'G', '\r', '\n', 0x1a, '\n']
+pub const signature: [u8; 8] = [0x89, 'P', 'N', 'G', '\r', '\n', 0x1a, '\n']
 
 // What the header has after the size: 8 bits, RGBA, the one compression, the one set of filters,
 // and no interlacing.

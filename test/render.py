@@ -85,20 +85,24 @@ for case in range(20):
 assert os.stat("out0/001.png").st_mode == os.stat("one").st_mode
 assert os.stat("out0").st_mode == os.stat("en").st_mode
 
-# A pipe isn't waited for, a link in the folder is followed, and 1.6 GB of pixels aren't kept.
+# A pipe isn't waited for, a link in the folder is followed, and huge files aren't held in memory.
 os.mkfifo("en/pipe.png")
 os.symlink("대사 1.png", "en/link.png")
 os.symlink("nowhere", "en/dangling.png")
 packer = zlib.compressobj(1)
 stream = b"".join(packer.compress(bytes(80_001)) for _ in range(20_000)) + packer.flush()
 write("en/huge.png", png(20_000, 20_000, stream))
-names = ["pipe", "link", "dangling", "huge"]
+with open("en/film.png", "wb") as film:
+    film.truncate(500 << 30)
+names = ["pipe", "link", "dangling", "huge", "film"]
 write("odd", "page 9 9 " + " ".join(f'lettering "{name}" 0 0 60 50' for name in names))
 assert run("render", "odd", "en", "new", code=2) == [
     'comicflat: lettering "dangling" has no image',
+    'comicflat: lettering "film" can\'t be read as an 8-bit RGBA PNG',
     'comicflat: lettering "huge" is 20000x20000, but its area is 60x50',
     'comicflat: lettering "pipe" can\'t be read as an 8-bit RGBA PNG',
 ]
+os.remove("en/film.png")
 
 # A link can't bring in a picture from outside the folder.
 os.symlink("../out0/001.png", "en/outside.png")
