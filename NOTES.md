@@ -3,7 +3,8 @@
 ## Open questions
 - Should a lettering's image be allowed to be a link that leads out of LETTERING, say to share a
   sound effect between languages? For now it "can't be read", since the folder comes from a
-  translator, and a link there could put any of our pictures into a published slice.
+  translator, and a link there could put any of our pictures into a published slice. The runtime
+  adds a line of its own about the link, above the list of problems.
 
 ## Rules that must always hold
 1. Whatever lettering goes in its declared area, the flattened episode has exactly the pixels of
@@ -19,7 +20,7 @@
 9. Every pixel of every slice is the episode's exact pixel, rounded once. So an episode and its
    flattened version give the same slices, or the same problems with lettering.
 10. `render` never changes anything that's already there, and OUT appears whole or not at all, even
-    if the run is killed.
+    if the run is killed. All that it removes is a killed run's unfinished work on the same OUT.
 11. No slice is made unless every lettering has an image that fits its area.
 
 ## Other rules
@@ -50,6 +51,8 @@
 - The made-up images are the same on every run.
 - `render` stops at the first of these: a mistake in the episode, a page that's too large, problems
   with lettering, and something at OUT. The folder that's to hold OUT has to exist.
+- While one `render` is saving an OUT, a second one to that OUT is refused as busy.
+- An EPISODE or an OUT that's reached by a link inside LETTERING, and is outside it, is denied.
 - LETTERING is only looked in for the episode's own names. If it's missing, each "has no image", and
   an episode with no lettering renders anyway. A link to nothing "has no image" too, and a name
   that's too long for the disk "can't be read".

@@ -1,11 +1,13 @@
 # comicflat
 
 Merges a comic's fixed art layers into a few *plates* ahead of time, and leaves a short program of
-steps for the lettering that changes by language. Colors are exact fractions, so nothing is rounded.
+steps for the lettering that changes by language. Colors are exact fractions, so nothing is rounded
+until a translation is rendered, as slices that are ready to publish.
 
     stet build
     tmp/main flatten examples/rooftop.comic tmp/rooftop.flat
     tmp/main compare examples/rooftop.comic tmp/rooftop.flat
+    tmp/main render tmp/rooftop.flat examples/en tmp/rooftop-en
 
 `flatten EPISODE OUT` compares both versions, saves the plates and the steps in OUT, and prints:
 
@@ -42,8 +44,61 @@ That has two limits:
 blank, a solid, a translucent and a speckled image, repeated across its area.
 
 The exit code is 0 for success, 1 if `compare` finds a difference, and 2 for a mistake in a file or
-in the command line, an OUT that's refused, or a file that can't be read or saved. If the report
+in the command line, anything that's refused, or a file that can't be read or saved. If the report
 can't be printed, it's 101, or 141 for a closed pipe, and OUT has already been saved.
+
+## Rendering a translation
+
+`render EPISODE LETTERING OUT [--slice HEIGHT]` takes a layered or a flattened episode, and one
+language's folder. That has an image for each lettering, even one that never shows, and other files
+are ignored. Here's the example's English:
+
+| Lettering | Its area | Its file | Its size | Image |
+|-|-|-|-|-|
+| 대사 1 | 260x100 | `examples/en/대사 1.png` | 175x80 | ![WHAT A VIEW!](<examples/en/대사 1.png>) |
+| 대사 2 | 240x80 | `examples/en/대사 2.png` | 188x64 | ![WHAT WAS THAT?](<examples/en/대사 2.png>) |
+| 쿵 | 500x260 | `examples/en/쿵.png` | 396x140 | ![BOOM!](examples/en/쿵.png) |
+
+The `render` command at the top makes the new folder tmp/rooftop-en, and prints a line for each
+slice in it:
+
+    001.png 800x1280 9233f347
+    002.png 800x120 d929b826
+
+The last word is the CRC-32 of the slice's pixels, as red, green, blue and alpha bytes, row by row.
+After a correction, render to a new folder, and upload the slices whose word has changed.
+
+An image is any 8-bit RGBA PNG that isn't interlaced. A byte v means v/255, and gamma and color
+profiles are ignored. A smaller image is centered in its area, with any odd spare pixel at the right
+or the bottom. If any lettering has a problem, nothing is made, and all of them are listed by name:
+
+    comicflat: lettering "a/b" can't be a file's name
+    comicflat: lettering "간판" can't be read as an 8-bit RGBA PNG
+    comicflat: lettering "대사 1" has no image
+    comicflat: lettering "쿵" is 520x200, but its area is 500x260
+
+Each pixel is worked out exactly, and rounded once to the nearest bytes, with halves going up. If
+its alpha comes to 0, so do its channels.
+
+OUT appears whole or not at all. If anything is there already, even an empty folder or a link, it's
+left alone:
+
+    comicflat: out already exists, so choose another name or delete it first
+
+A run that's killed leaves its unfinished work in `.partial-tree-of-NAME`, beside OUT, and the next
+run to that OUT removes it.
+
+The limits:
+- HEIGHT is from 1 to 10,000, and is 1,280 by default. The last slice has what's left.
+- A page may be up to 10,000 wide, and have up to 999 slices.
+- An image may not be wider or taller than its area.
+- A link that's in LETTERING may not lead out of it. LETTERING itself may be a link.
+- All of the images and one slice are held in memory, at 4 bytes a pixel. The largest slice takes
+  400 MB.
+- The time goes mostly on pixels where the lettering changes, and grows with the steps there. A
+  flattened episode of 800 by 96,000, with 220 letterings of 300 by 200 that are all noise, takes 10
+  seconds and 80 MB. With eight more steps over each lettering, it takes 40 seconds. Plain art takes
+  about 3 seconds for a billion pixels, so the largest page would take five minutes.
 
 ## The language
 
@@ -106,9 +161,20 @@ Proved of comparing, for any two episodes:
   and a translucent one is neither, at any pixel.
 - What `compare` prints, and its exit code, come from comparing the two files that it was given.
 
+Proved of rendering, for every episode, and starting from the images as they were decoded:
+- The slices cover the page from the top, with no gap or overlap, and all but the last are HEIGHT
+  tall. A page is only called too large if it's over one of the two limits, and then it always is.
+- Each pixel that's given to the PNG encoder is the episode's exact pixel, with each image centered
+  in its area, and is rounded once. There's only one such rounding, so an episode and its flattened
+  version have the same slices.
+- No slice is made unless each lettering has an image that fits its declared area.
+
 Proved of the files:
-- The only change that the program makes is one save of OUT, by `flatten`. That comes after the
-  library has said that OUT isn't the episode's file, and after the comparison has found no
+- The only change that `render` makes is to ask the library for one new folder at OUT, with no leave
+  to replace anything. It adds one file for each slice, numbered from 1, and prints no slice's line
+  until the folder is saved.
+- The only other change that the program makes is one save of OUT, by `flatten`. That comes after
+  the library has said that OUT isn't the episode's file, and after the comparison has found no
   difference between the episode and the text that's saved.
 - That save is only tried if a look at OUT found it missing, empty or marked, or found something with
   no contents to lose, such as a folder, a pipe or a terminal. What another program writes there
@@ -122,6 +188,8 @@ Checked on every run. If one of these fails, the program panics with exit code 1
   that never shows.
 - The proof doesn't trust the library's greatest common divisor: each division by it is checked to
   leave no remainder.
+- `render` checks that each decoded image has the size that its header gave, and that no lettering's
+  name has two areas.
 
 Only tested:
 - That the text is read correctly, and that what's written passes the check above. Generated
@@ -139,3 +207,10 @@ Only tested:
   OUT is looked at only after the flattening. Links, folders, pipes and unreadable files are tried.
 - That the library sees through links and other spellings of the episode's path, and that a crash
   during its save leaves the old OUT or the new one.
+- That each lettering gets the file with its name, and that each problem is reported in the right
+  words and order, and for no image that's sound and fits.
+- That PNGs are decoded and encoded correctly, that damaged ones are refused, and that each slice's
+  file and printed line come from its pixels. Both directions are tried against Python's zlib.
+- That the library's new folder replaces nothing, and is whole or missing after a kill, a power loss,
+  a full disk or a second run at the same time.
+- That an ordinary episode renders in under a minute. Memory was measured by hand.

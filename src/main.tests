@@ -384,6 +384,19 @@ test "an episode and its flattened version give the same slices" with scenarios 
   })
 }
 
+const english = embed "../examples/en/"
+
+test "the README's translation renders, from either version of the episode" with scenarios {
+  with_tool(() => {
+    write_file("rooftop", rooftop)
+    io.make_folders("en")
+    for (name, bytes) in english { write_file("en/{name}", bytes) }
+    expect run_command("flatten rooftop flat").exit_code == 0
+    expect run_command("render {each("rooftop", "flat")} en out")
+      == printed(["001.png 800x1280 9233f347", "002.png 800x120 d929b826"])
+  })
+}
+
 test "a slice is 1,280 tall by default, and its pixels are only rounded once" with scenarios {
   with_tool(() => {
     write_file("tall.comic", tall_comic)
