@@ -1,10 +1,10 @@
 # Notes
 
 ## Open questions
-- Should a lettering's image be allowed to be a link that leads out of LETTERING, say to share a
-  sound effect between languages? For now it "can't be read", since the folder comes from a
-  translator, and a link there could put any of our pictures into a published slice. The runtime
-  adds a line of its own about the link, above the list of problems.
+- Should a buried step be left out even if it has lettering? The ticket on steps that are painted
+  over says "each step", but rule 3 says that lettering is never lost, and `render` would stop asking
+  for its image (rules 9 and 11). So for now such a step stays whole: a lettering, a `draw` that
+  lettering masks, or a group with lettering in it.
 
 ## Rules that must always hold
 1. Whatever lettering goes in its declared area, the flattened episode has exactly the pixels of
@@ -22,6 +22,7 @@
 10. `render` never changes anything that's already there, and OUT appears whole or not at all, even
     if the run is killed. All that it removes is a killed run's unfinished work on the same OUT.
 11. No slice is made unless every lettering has an image that fits its area.
+12. A step that can show at even one pixel, however faintly, is kept.
 
 ## Other rules
 - Multiplying uses the W3C compositing formula: over nothing, a multiplied layer shows as it is.
@@ -32,6 +33,8 @@
 - Lettering that's well inside an outline of several patches may keep that mask.
 - Art may reach off the page, and plates are cropped to it. A plate with nothing to show isn't drawn,
   unless it masks lettering or is masked by it.
+- Buried steps are looked for after merging, so a patch that's painted over stays if it shares a
+  plate with one that shows. The steps of a mask that has lettering are treated like a group's.
 - Plates with the same tiles and the same patch names are written once, and share a name.
 - Lettering is kept even if it can never show. It counts as overlapping all of its declared area,
   even at opacity 0, unless a mask keeps it away from the other layer.
@@ -56,6 +59,8 @@
 - LETTERING is only looked in for the episode's own names. If it's missing, each "has no image", and
   an episode with no lettering renders anyway. A link to nothing "has no image" too, and a name
   that's too long for the disk "can't be read".
+- An image that's a link leading out of LETTERING "can't be read". The runtime adds a line of its
+  own about the link, above the list of problems.
 - An image is centered in its whole declared area, even if some of that is off the page.
 - A PNG is damaged if any checksum is wrong, if it has too few or too many pixels, or if it's cut
   short. One that's both damaged and too large "can't be read". Spare bytes after its compressed
