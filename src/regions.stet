@@ -182,6 +182,15 @@ pub fn halves(art: Art, region: Area) -> (Area, Area) {
 
   var areas = List<Area>()
   add_outlines(art, edit areas)
+  halves_along(areas, region)
+}
+
+// Cuts the region in two, along an edge of one of the areas. Some edge has to be inside it.
+pub fn halves_along(areas: [Area], region: Area) -> (Area, Area) {
+  claim every point: Point {
+    region.has(point) == (result.0.has(point) or result.1.has(point))
+  }
+
   column = median_cut(areas.map(area => (area.left, area.right)), region.left, region.right)
   row = median_cut(areas.map(area => (area.top, area.bottom)), region.top, region.bottom)
   if column is some(x) and (row is none or (row is some(y) and x.cost < y.cost)) {
