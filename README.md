@@ -132,6 +132,19 @@ NUMBERs as in `rgba(1/9 0 1/3 1)`.
 2. Each layer sinks past those that it doesn't overlap, or that multiply when it does too, so that
    fixed layers come together in runs (src/merge.stet).
 3. Each run is baked into a plate of rectangles (src/plates.stet).
+4. Each step that's *buried* is left out, unless it has lettering (src/bury.stet).
+
+A step is buried if every pixel of the page that it could paint lies under a fully opaque tile of a
+later `draw` that covers, with no opacity or mask. Several tiles and several draws may share the
+job, and the buried step's own blend doesn't matter. The same goes among the steps of a group or a
+mask that remains. A plate that's no longer drawn isn't written, and the rest are numbered with no
+gaps. These stay:
+- A step that can show at even one pixel, however faintly. It isn't trimmed.
+- A step that has lettering, even if it's buried, since lettering is never lost. That's a lettering,
+  a `draw` that lettering masks, or a group with lettering in it.
+- A step that's only covered from the other side of a group's braces.
+
+Nothing is merged again afterward, so flattening the output may save a few more layers.
 
 The time depends on the layers, and not on the size of the page. 12,000 layers take about 2 seconds.
 116,000 take 20 seconds in panels, and over a minute if they spill into each other all the way down.

@@ -1,6 +1,5 @@
 import random
-import ./area { Point }
-import ./art { Art }
+import ./model
 import ./parse
 import ./plates
 
@@ -66,24 +65,6 @@ test "a step with lettering stays, even if it's buried" {
   expect without_buried(steps, page) == steps
 }
 
-// A plain model, which looks at each pixel's color in place of the tiles' edges.
-fn is_buried_in_model(steps: [Layer], at: Int, page: Area) -> Bool {
-  if not steps[at].art.is_fixed() { return false }
-  for y in 0..page.bottom {
-    for x in 0..page.right {
-      point = Point { x, y }
-      is_hidden = steps[at + 1..].any(
-        later => later.blend == :cover
-          and later.art is :plate(_)
-          and later.art.color_at(point, Map()).is_opaque()
-      )
-      if not is_hidden and not steps[at].art.color_at(point, Map()).is_clear() { return false }
-    }
-  }
-
-  true
-}
-
 // Many plates on a small page, so that some are buried and others only just aren't.
 fn crowded_source(seed: u64) -> Text {
   var rng = random.new(seed), text = "page 7 7\n"
@@ -109,7 +90,7 @@ test "the steps that are left are the model's, in order" (seed: u32) {
     (steps, page) = steps_of(crowded_source(u64(Int(seed) * 10 + round)))
     var expected = List<Layer>()
     for at, step in steps {
-      if not is_buried_in_model(steps, at, page) { expected.push(step) }
+      if not model.is_buried(steps, at, page) { expected.push(step) }
     }
 
     expect without_buried(steps, page) == expected
@@ -120,9 +101,7 @@ test "the crowded scenes often have a buried draw that isn't empty" {
   scenes = List.filled_by(100, seed => steps_of(crowded_source(u64(seed))))
   with_buried = scenes.count(((steps, page)) => {
     any at, step in steps {
-      step.art is :plate(plate)
-        and not plate.tiles.is_empty()
-        and is_buried_in_model(steps, at, page)
+      step.art is :plate(plate) and not plate.tiles.is_empty() and model.is_buried(steps, at, page)
     }
   })
 

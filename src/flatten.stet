@@ -1,6 +1,7 @@
 // Turns an episode into plates, and the steps that remain for each language.
 import ./area { Area }
 import ./art { Art, Episode, Layer, Lettering, Probe, painted, same_lettering, uses_in }
+import ./bury
 import ./merge
 import ./plates
 import ./regions { agree_in }
@@ -45,7 +46,7 @@ fn steps_for(layers: [Layer], region: Area) -> List<Layer> {
     steps.push(Layer { art: step, blend: layer.blend })
   }
 
-  steps
+  bury.without_buried(steps, region)
 }
 
 // Replaces each fixed part of the art with a plate.

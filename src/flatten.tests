@@ -73,7 +73,9 @@ test "a fixed layer passes lettering that it overlaps if both multiply" {
 test "layers that overlap keep their order, even where no pixel would show a change" {
   tree = `patch "tree" 10 10 9 9 #00ff00`
   expect steps("{paper} {hello} opacity 0 {tree}") == "[paper] HELLO@0 [tree]"
-  expect steps("{tree} {hello} lettering \"BYE\" 10 10 9 9 {paper}") == "[tree] HELLO BYE [paper]"
+  expect steps("{tree} {hello} lettering \"BYE\" 10 10 9 9 {paper}") == "HELLO BYE [paper]"
+  (bush, door) = (`patch "bush" 9 10 9 9 #00ff00`, `patch "door" 10 10 20 20 #ffffff`)
+  expect steps("{bush} {hello} lettering \"BYE\" 10 10 9 9 {door}") == "[bush] HELLO BYE [door]"
 }
 
 test "a layer can't pass one that's held up" {
@@ -164,6 +166,30 @@ test "a soft mask, or one with lettering, stays on its whole group" {
     == "([room] HELLO)&BANG"
 }
 
+const wall = `patch "wall" 0 0 50 50 #808080`
+
+test "a buried draw is left out of any group that remains, however deep it is" {
+  repainted = "{room} {hello} {wall}"
+  expect steps(grouped("opacity 1/2", grouped("opacity 1/3", repainted)))
+    == "(HELLO [wall])@1/3@1/2"
+  expect steps("{paper} {grouped("multiply", repainted)}") == "[paper] (HELLO [wall])*"
+  expect steps(panel("#000000fe", repainted)) == "(HELLO [wall])&[edge]"
+  expect steps("{paper} mask \{ {repainted} }") == "[paper]&(HELLO [wall])"
+}
+
+test "a group's own draw buries nothing outside it" {
+  expect steps("{room} {grouped("opacity 1/2", "{hello} {wall}")}") == "[room] (HELLO [wall])@1/2"
+}
+
+test "a plate stays whole if any of its patches shows" {
+  expect steps("{room} patch \"cup\" 50 0 1 1 #0000ff {hello} {wall}") == "[room cup] HELLO [wall]"
+}
+
+test "a buried step that has lettering stays whole" {
+  expect steps("{room} mask \{ {hello} } {paper}") == "[room]&HELLO [paper]"
+  expect steps("{grouped("opacity 1/2", "{room} {hello}")} {paper}") == "([room] HELLO)@1/2 [paper]"
+}
+
 // The count that `flatten` prints for what it saved.
 fn layers_after(episode: Episode) -> Int {
   Art.group(parse.episode(write.episode(flatten(episode))).layers).layer_count()
@@ -199,6 +225,34 @@ test "the written steps have the model's pixels, and all of the lettering" (seed
     flat = parse.episode(write.episode(flatten(parse.episode(scene.source()))))
     model.expect_same_picture(scene, flat)
     model.expect_same_lettering(scene, flat)
+  }
+}
+
+test "a repainted scene's written steps have the model's pixels and lettering" (seed: u32) {
+  for round in 0..10 {
+    scene = model.repainted_scene(u64(Int(seed) * 10 + round))
+    flat = parse.episode(write.episode(flatten(parse.episode(scene.source()))))
+    model.expect_same_picture(scene, flat)
+    model.expect_same_lettering(scene, flat)
+  }
+}
+
+fn expect_nothing_buried(art: Art, page: Area) {
+  match art {
+    :plate(_) | :lettering(_) => {}
+    :group(layers) => for at, layer in layers {
+      expect not model.is_buried(layers, at, page)
+      expect_nothing_buried(layer.art, page)
+    }
+    :faded(inner, _) => expect_nothing_buried(inner, page)
+    :masked(inner, mask) => for part in [inner, mask] { expect_nothing_buried(part, page) }
+  }
+}
+
+test "no buried draw is left, at any depth" (seed: u32) {
+  for round in 0..10 {
+    flat = flatten(parse.episode(model.repainted_scene(u64(Int(seed) * 10 + round)).source()))
+    expect_nothing_buried(:group(flat.layers), flat.page)
   }
 }
 

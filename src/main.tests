@@ -175,10 +175,88 @@ const unmarked_flat = """
 
   """
 
-fn report(before: Int, after: Int) -> CommandResult {
-  counts =
-    "before: {before} layers, with 1 for lettering\nafter: {after} layers, with 1 for lettering"
-  CommandResult { stdout: "{counts}\n{identical}" }
+fn report(before: Int, after: Int, letterings: Int = 1) -> CommandResult {
+  unit = "layers, with {letterings} for lettering"
+  CommandResult { stdout: "before: {before} {unit}\nafter: {after} {unit}\n{identical}" }
+}
+
+const paper = `page 12 6 patch "paper" 0 0 12 6 #fffdf7`
+const thud = `lettering "쿵" 0 0 6 4`
+const bang = `lettering "쾅" 6 0 6 4`
+const old_arm = `patch "old arm" 4 1 4 2 #d9534f`
+const new_arm = `patch "new arm" 4 1 4 2 #3366cc`
+
+fn flattening(source: Str) -> CommandResult {
+  write_file("ep.comic", source)
+  run_command("flatten ep.comic ep.flat")
+}
+
+test "a buried plate isn't drawn or written, and leaves no gap in the numbers" with scenarios {
+  with_tool(() => {
+    expect flattening("{paper} {thud} {old_arm} {bang} {new_arm}") == report(5, 4, 2)
+    expect read_file("ep.flat") == """
+      {mark_line}
+      page 12 6
+
+      // from paper
+      plate "plate-1" \{
+        tile 0 0 12 6 #fffdf7
+      }
+
+      // from new arm
+      plate "plate-2" \{
+        tile 4 1 4 2 #3366cc
+      }
+
+      draw "plate-1"
+      {thud}
+      {bang}
+      draw "plate-2"
+
+      """
+    expect run_command("flatten ep.flat again.flat") == report(4, 4, 2)
+  })
+}
+
+test "several tiles and draws bury a shadow together" with scenarios {
+  with_tool(() => {
+    expect flattening("""
+      {paper} {thud}
+      patch "old shadow" 4 1 10 2 #8080c0 multiply opacity 40%
+      {bang}
+      patch "sleeve" 4 1 2 2 #3366cc
+      patch "cuff" 6 1 2 2 #ffffff
+      lettering "휙" 7 2 2 4
+      patch "glove" 8 1 4 2 #333333
+      """)
+      == report(8, 6, 3)
+  })
+}
+
+test "a step that shows at one pixel, or only faintly, is kept" with scenarios {
+  with_tool(() => {
+    below = "{paper} {thud} {old_arm}"
+    sleeve = `patch "new arm" 4 1 4 1 #3366cc patch "new hand" 4 2 3 1 #f5cba7`
+    expect flattening("{below} {bang} {sleeve}") == report(6, 5, 2)
+    expect flattening("{below} {bang} {new_arm}fe") == report(5, 5, 2)
+    expect flattening("{below} {bang} {new_arm} multiply") == report(5, 5, 2)
+    expect flattening("{below} group \"flashback\" opacity 80% \{ {bang} {new_arm} }")
+      == report(6, 6, 2)
+  })
+}
+
+test "a step is buried among its own group's steps" with scenarios {
+  with_tool(() => {
+    expect flattening("""
+      {paper}
+      group "flashback" opacity 80% \{
+        patch "old door" 0 0 6 4 #7a8499
+        lettering "똑똑" 4 2 4 3
+        patch "new door" 0 0 6 5 #4a5590
+      }
+      """)
+      == report(5, 4)
+  })
 }
 
 fn not_made_by_flatten(name: Str) -> CommandResult {

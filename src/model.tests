@@ -3,7 +3,7 @@
 import big { Integer }
 import random
 import ./area { Area, Point }
-import ./art { Art, Episode, Inks, Lettering }
+import ./art { Art, Episode, Inks, Layer, Lettering }
 import ./color { Color }
 import ./fraction { Fraction }
 import ./image
@@ -36,6 +36,14 @@ pub fn panel_scene(seed: u64) -> Scene {
   var maker = Maker { rng: random.new(seed) }
   nodes = [maker.node(depth: 2), maker.panel(depth: 0)]
   Scene { plates: [], letterings: maker.letterings, nodes, seed }
+}
+
+// Art and lettering that large opaque patches then paint over, on the page and inside groups.
+pub fn repainted_scene(seed: u64) -> Scene {
+  var maker = Maker { rng: random.new(seed) }
+  maker.add_plate()
+  nodes = maker.repainted(depth: 0)
+  Scene { plates: maker.plates, letterings: maker.letterings, nodes, seed }
 }
 
 type Maker { rng: random.Rng, plates: List<List<Swatch>> = [], letterings: List<Frame> = [] }
@@ -89,6 +97,22 @@ fn Maker.panel(edit self, depth: Int) -> Node {
   }
 
   Node { ..plain(:group(inside)), mask: outline }
+}
+
+fn Maker.repainted(edit self, depth: Int) -> List<Node> {
+  var nodes = List<Node>()
+  for _ in 0..=@rng.below(3) {
+    var old_art = @node(depth: 1)
+    if depth < 2 and @rng.below(3) == 0 { old_art.content = :group(@repainted(depth + 1)) }
+    nodes.push(old_art)
+    nodes.push(plain(:lettering(@lettering())))
+    var paint = @swatch()
+    paint.box = Frame { x: @rng.below(4) - 1, y: @rng.below(4) - 1, width: 5, height: 5 }
+    paint.color.alpha = one
+    nodes.push(plain(:patch(paint)))
+  }
+
+  nodes
 }
 
 fn plain(take content: Content) -> Node {
@@ -417,6 +441,24 @@ pub fn expect_same_lettering(scene: Scene, episode: Episode) {
 
   expect Art.group(episode.layers).letterings().sorted_by(lettering => lettering.name[..])
     == expected.sorted_by(lettering => lettering.name[..])
+}
+
+// Whether a step is buried and has no lettering. This looks at each pixel, and not at tiles' edges.
+pub fn is_buried(steps: [Layer], at: Int, page: Area) -> Bool {
+  if not steps[at].art.is_fixed() { return false }
+  for y in 0..page.bottom {
+    for x in 0..page.right {
+      point = Point { x, y }
+      is_hidden = steps[at + 1..].any(
+        later => later.blend == :cover
+          and later.art is :plate(_)
+          and later.art.color_at(point, Map()).is_opaque()
+      )
+      if not is_hidden and not steps[at].art.color_at(point, Map()).is_clear() { return false }
+    }
+  }
+
+  true
 }
 
 test "the scenes often use each part of the language" {

@@ -32,11 +32,12 @@ awk 'BEGIN {
 }' | expect_layers 602
 
 # 8,000 snowflakes lie on a pile of patches and lettering, which gives up one layer at a time.
+# Only the pile's top patch isn't buried.
 awk 'BEGIN {
   print "page 8000 9"
   for (i = 0; i < 4000; i++) printf "patch 0 0 8000 9 #%06x lettering \"%d\" 0 0 8000 9\n", i, i
   for (i = 0; i < 8000; i++) print "patch", i, "0 1 1 #ffffff"
-}' | expect_layers 8,001
+}' | expect_layers 4,002
 
 # None of these groups can be opened.
 awk 'BEGIN {
