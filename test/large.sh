@@ -39,6 +39,26 @@ awk 'BEGIN {
   for (i = 0; i < 8000; i++) print "patch", i, "0 1 1 #ffffff"
 }' | expect_layers 4,002
 
+# 1,000 washes with lettering between them lie under a mosaic of 5,000 tiles, in one plate. With
+# one tile left out, they all show.
+mosaic() {
+  awk -v tiles="$1" 'BEGIN {
+    print "page 5000 9"
+    for (i = 0; i < 1000; i++) printf "patch 0 0 5000 9 #%06x80 lettering \"%d\" 0 0 5000 9\n", i, i
+    for (i = 0; i < tiles; i++) printf "patch %d 0 1 9 #%06x\n", i, i
+  }'
+}
+mosaic 5000 | expect_layers 1,001
+mosaic 4999 | expect_layers 2,001
+
+# Each of these groups stays, and has a patch that's painted over.
+awk 'BEGIN {
+  print "page 9 9"
+  for (i = 0; i < 1000; i++) print "group opacity 2/3 { patch 0 0 5 5 #ff0000"
+  print "lettering \"a\" 1 1 8 8"
+  for (i = 0; i < 1000; i++) print "patch 0 0 5 5 #0000ff }"
+}' | expect_layers 2,001
+
 # None of these groups can be opened.
 awk 'BEGIN {
   print "page 9 9"
@@ -74,3 +94,5 @@ awk 'BEGIN {
 most=9223372036854775807
 echo "page $most $most patch -1 -1 $most $most #ff0000 patch 0 0 $most 1 #0000ff
   lettering \"a\" 9223372036854775805 9223372036854775805 2 2" | expect_layers 2
+echo "page $most $most patch 0 0 $most $most #ff0000 lettering \"a\" 0 0 $most $most
+  patch 0 0 $most 1 #0000ff patch 0 1 $most 9223372036854775806 #00ff00" | expect_layers 2
