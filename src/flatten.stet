@@ -28,6 +28,8 @@ fn steps_for(layers: [Layer], region: Area) -> List<Layer> {
 
   claim every lettering: Lettering { uses_in(result, lettering) == uses_in(layers, lettering) }
 
+  claim every step in result { bury.is_baked(step.art, region) }
+
   runs = merge.merged(layers)
   var steps = List<Layer>()
   for at, layer in runs {
@@ -41,6 +43,8 @@ fn steps_for(layers: [Layer], region: Area) -> List<Layer> {
       uses_in(steps, lettering) == uses_in(runs[..at], lettering)
     }
 
+    invariant every step in steps { bury.is_baked(step.art, region) }
+
     step = baked(layer.art, region)
     if step is :plate(plate) and plate.tiles.is_empty() { continue }
     steps.push(Layer { art: step, blend: layer.blend })
@@ -53,6 +57,7 @@ fn steps_for(layers: [Layer], region: Area) -> List<Layer> {
 fn baked(art: Art, region: Area) -> Art {
   claim agree_in(result, art, region)
   claim same_lettering(result, art)
+  claim bury.is_baked(result, region)
 
   // An empty mask has no layers, and drawing a plate in it would add one.
   if art is :group([]) { return art }

@@ -6,11 +6,25 @@ import ./art { Art, Plate, Probe, Tile, other_inks_are_ignored, tiled }
 import ./regions
 import ./shade { Shade }
 
+// Each tile is inside the region, isn't clear, and shows in all of its area.
+pub spec fn is_tidy(tiles: [Tile], region: Area) -> Bool {
+  every tile in tiles {
+    every probe: Probe {
+      if tile.area.has(probe.point) {
+        region.has(probe.point)
+          and tiled(tiles, probe) == tile.color.shade(probe.channel)
+          and tiled(tiles, probe) != Shade.clear()
+      }
+    }
+  }
+}
+
 // The plate is cropped to the region.
 pub fn bake(art: Art, region: Area) -> Plate {
   // Lettering is never baked.
   proved require art.is_without_lettering()
   claim regions.agree_in(:plate(result), art, region)
+  claim is_tidy(result.tiles, region)
 
   proof fixed_art_ignores_inks(art)
   tiles = joined(tiles_for(art, region))
@@ -31,7 +45,9 @@ spec fn bare_shade(art: Art, probe: Probe) -> Shade { art.shade(Probe { ..probe,
 spec fn is_right(tile: Tile, art: Art, region: Area) -> Bool {
   every probe: Probe {
     if tile.area.has(probe.point) {
-      region.has(probe.point) and tile.color.shade(probe.channel) == bare_shade(art, probe)
+      region.has(probe.point)
+        and tile.color.shade(probe.channel) == bare_shade(art, probe)
+        and bare_shade(art, probe) != Shade.clear()
     }
   }
 }
