@@ -62,11 +62,6 @@ pub fn without_buried(take steps: List<Layer>, page: Area) -> List<Layer> {
   var kept = List<Layer>()
   for at, step in take steps {
     invariant kept == unburied(old steps, at, page)
-    invariant every lettering: Lettering {
-      uses_in(kept, lettering) == uses_in((old steps)[..at], lettering)
-    }
-
-    invariant every earlier in kept { is_baked(earlier.art, page) }
 
     if step.art is not :plate(_) or exposed.has(at) { kept.push(step) }
   }

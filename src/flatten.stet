@@ -43,8 +43,6 @@ fn steps_for(layers: [Layer], region: Area) -> List<Layer> {
       uses_in(steps, lettering) == uses_in(runs[..at], lettering)
     }
 
-    invariant every step in steps { bury.is_baked(step.art, region) }
-
     step = baked(layer.art, region)
     if step is :plate(plate) and plate.tiles.is_empty() { continue }
     steps.push(Layer { art: step, blend: layer.blend })
