@@ -151,7 +151,8 @@ The time depends on the layers, and not on the size of the page. 12,000 layers t
 Two things cost more than the size of the file suggests:
 - Each `draw` costs as much as its plate's tiles. 1,000 draws of 1,000 tiles take 300 MB.
 - Comparing is slow where many letterings lie on top of each other. 200 that all overlap, each with
-  its own edges, take 10 seconds.
+  its own edges, take 10 seconds. Buried ones count too, unless a single tile hides them: 3,000 in
+  one pile, under a plate with 6,000 patches, take 7 seconds.
 
 ## What's proved, and what isn't
 
@@ -165,6 +166,8 @@ Proved of flattening, for every episode:
   both multiply. Of opening groups, it's only proved that the picture and the lettering are kept.
 - Only art with no lettering is baked. Each lettering is still there afterward, with its name and
   its area, as many times as it was used.
+- When a stack is cleared of buried steps, a `draw` with no opacity or mask is left out if it's
+  buried, and only then. All the other steps stay, in order, so one that can show is always kept.
 
 Proved of comparing, for any two episodes:
 - They're called identical only if their pages are the same size, and no pixel differs in any
@@ -211,6 +214,9 @@ Only tested:
 - That a run finishes in time, with no panic, on long, deep and huge episodes.
 - That layers which could merge do, and that the result never has more layers than the episode. It
   isn't always the shortest possible.
+- That the page and each group that remains are cleared of buried steps, and that each step with no
+  lettering is a plain `draw` by then. A plain model looks for any that are left, pixel by pixel.
+- That the plates which are written are just those that are drawn, numbered with no gaps.
 - That a plate is written once, that its tiles don't overlap, and that its comment lists the right
   patches.
 - That the made-up images vary by pixel and by lettering, and that a speckled one mixes clear,
