@@ -158,44 +158,50 @@ Two things cost more than the size of the file suggests:
 
 The proofs start from the episode as it was parsed, and are about runs that finish. src/shade.stet
 has the blending formulas, and src/art.stet says how layers make a picture. The claims take
-those on trust, along with `Area.has`, which says whether a pixel is in a rectangle.
+those on trust, along with `Area.has`, which says whether a pixel is in a rectangle. "The library"
+is Stet's own, which does the reading and saving.
 
 Proved of flattening, for every episode:
 - Each pixel of the page is exactly the same afterward, for any lettering.
-- When a stack is reordered for merging, two layers trade places only if they don't overlap, or if
-  both multiply. Of opening groups, it's only proved that the picture and the lettering are kept.
+- When layers are reordered for merging, two trade places only if they don't overlap, or if both
+  multiply. Of opening groups, it's only proved that the picture and the lettering are kept.
 - Only art with no lettering is baked. Each lettering is still there afterward, with its name and
   its area, as many times as it was used.
-- When a stack is cleared of buried steps, a `draw` with no opacity or mask is left out if it's
-  buried, and only then. All the other steps stay, in order, so one that can show is always kept.
+- The search for buried steps leaves out each buried `draw` that has no opacity or mask, and keeps
+  all the other steps, in order. So a step that can show is always kept. That the page and every
+  group get this search is only tested.
 
 Proved of comparing, for any two episodes:
-- They're called identical only if their pages are the same size, and no pixel differs in any
-  channel or in alpha with any of the four kinds of made-up image.
-- A pixel that's found to differ is on the page, and does differ with that kind of image.
-- Each lettering gets an image of each kind. A blank one is clear all over, a solid one is opaque,
-  and a translucent one is neither, at any pixel.
+- They're called identical only if their pages are the same size, and no pixel differs in any of
+  four trials: with all of the lettering blank, solid, translucent or speckled.
+- A pixel that's found to differ is on the page, and does differ in that trial.
+- Each lettering gets a made-up image for each trial. A blank one is clear all over, a solid one is
+  opaque all over, and a translucent one has no clear or opaque pixel.
 - What `compare` prints, and its exit code, come from comparing the two files that it was given.
+
+So "identical" doesn't prove that two files render the same. The made-up images repeat from the
+page's corner, and don't move with a lettering's area as a real image does. If an area changes only
+off the page or behind a mask, its words move and `compare` doesn't notice (see REVIEWS.md). What
+`flatten` saves is safe from this, since it keeps each area.
 
 Proved of rendering, for every episode, and starting from the images as they were decoded:
 - The slices cover the page from the top, with no gap or overlap, and all but the last are HEIGHT
-  tall. A page is only called too large if it's over one of the two limits, and then it always is.
+  tall. A page is too large just when it's over 10,000 wide or needs over 999 slices.
 - Each pixel that's given to the PNG encoder is the episode's exact pixel, with each image centered
   in its area, and is rounded once. There's only one such rounding, so an episode and its flattened
   version have the same slices.
 - No slice is made unless each lettering has an image that fits its declared area.
 
 Proved of the files:
-- The only change that `render` makes is to ask the library for one new folder at OUT, with no leave
-  to replace anything. It adds one file for each slice, numbered from 1, and prints no slice's line
-  until the folder is saved.
-- The only other change that the program makes is one save of OUT, by `flatten`. That comes after
-  the library has said that OUT isn't the episode's file, and after the comparison has found no
-  difference between the episode and the text that's saved.
-- That save is only tried if a look at OUT found it missing, empty or marked, or found something with
-  no contents to lose, such as a folder, a pipe or a terminal. What another program writes there
-  between that look and the end of the save isn't noticed.
-- What's saved has the mark as its first line, and the look at OUT turns down no marked file.
+- `render` only asks the library to make one new folder at OUT, and to replace nothing. It adds one
+  file for each slice, numbered from 1, and prints no slice's line until the folder is saved.
+- `flatten` only saves OUT, once, and nothing else in the program changes a file. By then the library
+  has said that OUT isn't the episode's file, and the text to save has been compared with the
+  episode and found identical.
+- `flatten` checks OUT first, and only tries to save if it's missing, empty or marked, or has no
+  contents to lose, like a folder, a pipe or a terminal. What another program writes there between
+  that check and the end of the save isn't noticed.
+- What's saved has the mark as its first line, and no marked file is taken for someone else's.
 
 Checked on every run. If one of these fails, the program panics with exit code 101 and saves nothing.
 - Writing the text isn't proved, so `flatten` reads its own output back, and checks that it has the
@@ -214,8 +220,8 @@ Only tested:
 - That a run finishes in time, with no panic, on long, deep and huge episodes.
 - That layers which could merge do, and that the result never has more layers than the episode. It
   isn't always the shortest possible.
-- That the page and each group that remains are cleared of buried steps, and that each step with no
-  lettering is a plain `draw` by then. A plain model looks for any that are left, pixel by pixel.
+- That no buried step without lettering is left, on the page or in any group that remains. A plain
+  model looks for them, pixel by pixel.
 - That the plates which are written are just those that are drawn, numbered with no gaps.
 - That a plate is written once, that its tiles don't overlap, and that its comment lists the right
   patches.
