@@ -40,6 +40,13 @@ pub fn difference(first: Episode, second: Episode) -> Difference? {
       .show_the_same(:group(first.layers), :group(second.layers), first.page)
   }
 
+  // It also means that each lettering which both have is in the same area, even if it never shows.
+  claim if result is none {
+    every one: Lettering {
+      every other: Lettering { not has_moved(first, second, one, other) }
+    }
+  }
+
   // A pixel that's reported is on the page, and does have those two different colors.
   claim if result is some(found) and found != :page_size {
     Images.for_episodes(first, second)
@@ -49,6 +56,14 @@ pub fn difference(first: Episode, second: Episode) -> Difference? {
   if first.page != second.page { return :page_size }
   images = Images.for_episodes(first, second)
   difference_in(:group(first.layers), :group(second.layers), first.page, images)
+}
+
+// The first version uses one lettering, and the second uses the other: its name in another area.
+spec fn has_moved(first: Episode, second: Episode, one: Lettering, other: Lettering) -> Bool {
+  uses_in(first.layers, one) > 0
+    and uses_in(second.layers, other) > 0
+    and one.name == other.name
+    and one.area != other.area
 }
 
 spec fn Images.show_the_same(self, first: Art, second: Art, region: Area) -> Bool {
