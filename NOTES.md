@@ -1,10 +1,7 @@
 # Notes
 
 ## Open questions
-- Should a buried step be left out even if it has lettering? The ticket on steps that are painted
-  over says "each step", but rule 3 says that lettering is never lost, and `render` would stop asking
-  for its image (rules 9 and 11). So for now such a step stays whole: a lettering, a `draw` that
-  lettering masks, or a group with lettering in it.
+None.
 
 ## Rules that must always hold
 1. Whatever lettering goes in its declared area, the flattened episode has exactly the pixels of
@@ -12,7 +9,8 @@
 2. Two layers trade places only if they don't overlap, or if both multiply.
 3. Lettering is never baked into a plate, and never lost: all of it is in the saved file, to
    translate.
-4. When two versions are reported to be identical, no pixel differed with the made-up lettering.
+4. When two versions are reported to be identical, no pixel differed with the made-up lettering, and
+   each lettering that both have is in the same area.
 5. The episode's own file is never overwritten, and a failed run leaves no half-written output.
 6. The flattened episode never has more layers than the original.
 7. `flatten` never changes a file that has something in it and doesn't begin with the mark.
@@ -28,8 +26,7 @@
 - Multiplying uses the W3C compositing formula: over nothing, a multiplied layer shows as it is.
 - A group is painted on a clear sheet, so its layers don't see what's below the group.
 - Plates are exact text. Only `render` reads or writes an image file.
-- `compare` goes by the page's size and its pixels alone, and not by the lists of lettering. So a
-  version that lacks a hidden or off-page lettering is "identical".
+- To `compare`, a version that lacks a hidden or off-page lettering is "identical".
 - Lettering that's well inside an outline of several patches may keep that mask.
 - Art may reach off the page, and plates are cropped to it. A plate with nothing to show isn't drawn,
   unless it masks lettering or is masked by it.

@@ -41,7 +41,11 @@ That has two limits:
 - A file that's edited by hand and keeps the mark will be replaced. To keep it, delete that line.
 
 `compare FIRST SECOND` compares any two files, and shows a pixel that differs. Each lettering gets a
-blank, a solid, a translucent and a speckled image, repeated across its area.
+blank, a solid, a translucent and a speckled image, repeated across its area. If the pages' sizes
+and their pixels are the same, it looks for a name that both files use with different areas, even
+one that never shows, and shows the first by code point:
+
+    different: lettering "쿵" is at 0 1000 500 260 against 30 1000 470 260
 
 The exit code is 0 for success, 1 if `compare` finds a difference, and 2 for a mistake in a file or
 in the command line, anything that's refused, or a file that can't be read or saved. If the report
@@ -174,15 +178,17 @@ Proved of flattening, for every episode:
 Proved of comparing, for any two episodes:
 - They're called identical only if their pages are the same size, and no pixel differs in any of
   four trials: with all of the lettering blank, solid, translucent or speckled.
-- A pixel that's found to differ is on the page, and does differ in that trial.
+- They're never called identical if a lettering that both have is in different areas.
+- A pixel that's found to differ is on the page, and does differ in that trial. A lettering that's
+  found to have moved has done so, is the first such by name, and is only reported if no pixel differs.
 - Each lettering gets a made-up image for each trial. A blank one is clear all over, a solid one is
   opaque all over, and a translucent one has no clear or opaque pixel.
 - What `compare` prints, and its exit code, come from comparing the two files that it was given.
 
-So "identical" doesn't prove that two files render the same. The made-up images repeat from the
-page's corner, and don't move with a lettering's area as a real image does. If an area changes only
-off the page or behind a mask, its words move and `compare` doesn't notice (see REVIEWS.md). What
-`flatten` saves is safe from this, since it keeps each area.
+So "identical" means the same page, the same areas for the lettering that's shared, and the same
+pixels with the made-up images. It doesn't try every image, and a name that only one file uses goes
+by pixels alone, so `render` may ask just that file for an image. What `flatten` saves is proved to
+have the episode's pixels for any images, and all of its lettering.
 
 Proved of rendering, for every episode, and starting from the images as they were decoded:
 - The slices cover the page from the top, with no gap or overlap, and all but the last are HEIGHT
@@ -227,7 +233,7 @@ Only tested:
   patches.
 - That the made-up images vary by pixel and by lettering, and that a speckled one mixes clear,
   opaque and translucent pixels. They're random, so a particular one may lack one of the three.
-- The counts that `flatten` prints, and how the pixel and its colors are spelled in a difference.
+- The counts that `flatten` prints, and how a difference's pixel, colors and areas are spelled.
 - That a refused OUT gets its message and exit code, that a marked one does get replaced, and that
   OUT is looked at only after the flattening. Links, folders, pipes and unreadable files are tried.
 - That the library sees through links and other spellings of the episode's path, and that a crash

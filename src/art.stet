@@ -157,6 +157,16 @@ pub fn Art.letterings(self) -> List<Lettering> {
   }
 }
 
+// Lists each lettering once. Text is compared by its UTF-8, which is the order of its code points.
+pub fn Art.letterings_by_name(self) -> List<Lettering> {
+  claim every lettering: Lettering { result.has(lettering) == (@uses_of(lettering) > 0) }
+  claim every at, lettering in result {
+    every later in result[at..] { lettering.name <= later.name }
+  }
+
+  Set.of(@letterings()).keys().sorted_by(lettering => lettering.name[..])
+}
+
 pub fn Art.color_at(self, point: Point, inks: Inks) -> Color {
   claim every channel: Channel {
     result.shade(channel) == @shade(Probe { point, channel, inks })

@@ -1,6 +1,9 @@
 // Paints two versions of an episode with small made-up images as their lettering, and compares the
 // pixels exactly. Each image repeats across its area, so a few pixels of each even region stand for
 // all of it, and no pixel of the page is left out.
+//
+// A real image is centered in its area, and moves with edges that never show, so the letterings'
+// areas are compared too.
 part proofs/compare
 
 import random
@@ -28,14 +31,18 @@ spec fn Trial.suits(self, color: Color) -> Bool {
   every channel: Channel { @allows(color.shade(channel)) }
 }
 
-pub type Difference = page_size | pixel(point: Point, trial: Trial, first: Color, second: Color)
+pub type Difference =
+  | page_size
+  | pixel(point: Point, trial: Trial, first: Color, second: Color)
+  | moved(first: Lettering, second: Lettering)
 
-// Returns none if the versions have the same pixels in every trial.
+// Returns none if the versions have the same pixels in every trial, and no lettering has moved.
 pub fn difference(first: Episode, second: Episode) -> Difference? {
   claim (result == :page_size) == (first.page != second.page)
 
-  // "Identical" means that no pixel of the page differs in any trial.
-  claim if result is none {
+  // "Identical" means that no pixel of the page differs in any trial. One that does comes before
+  // any move.
+  claim if result is none or result is some(:moved(_, _)) {
     Images.for_episodes(first, second)
       .show_the_same(:group(first.layers), :group(second.layers), first.page)
   }
@@ -48,14 +55,18 @@ pub fn difference(first: Episode, second: Episode) -> Difference? {
   }
 
   // A pixel that's reported is on the page, and does have those two different colors.
-  claim if result is some(found) and found != :page_size {
+  claim if result is some(found) and found is :pixel(_, _, _, _) {
     Images.for_episodes(first, second)
       .bear_out(found, :group(first.layers), :group(second.layers), first.page)
   }
 
+  // A move that's reported is a real one, and the first by name.
+  claim if result is some(:moved(one, other)) { is_first_move(first, second, one, other) }
+
   if first.page != second.page { return :page_size }
   images = Images.for_episodes(first, second)
   difference_in(:group(first.layers), :group(second.layers), first.page, images)
+    else first_move(first, second)
 }
 
 // The first version uses one lettering, and the second uses the other: its name in another area.
@@ -64,6 +75,39 @@ spec fn has_moved(first: Episode, second: Episode, one: Lettering, other: Letter
     and uses_in(second.layers, other) > 0
     and one.name == other.name
     and one.area != other.area
+}
+
+spec fn is_first_move(first: Episode, second: Episode, one: Lettering, other: Lettering) -> Bool {
+  has_moved(first, second, one, other) and every from: Lettering {
+    every to: Lettering {
+      if has_moved(first, second, from, to) { one.name <= from.name }
+    }
+  }
+}
+
+fn first_move(first: Episode, second: Episode) -> Difference? {
+  claim if result is some(found) {
+    found is :moved(one, other) and is_first_move(first, second, one, other)
+  } else {
+    every one: Lettering {
+      every other: Lettering { not has_moved(first, second, one, other) }
+    }
+  }
+
+  namesakes = Art.group(second.layers).letterings_by_name().group_by(other => other.name)
+  letterings = Art.group(first.layers).letterings_by_name()
+  for at, one in letterings {
+    invariant every done in letterings[..at] {
+      every other: Lettering { not has_moved(first, second, done, other) }
+    }
+
+    others = namesakes.get(one.name) else continue
+    if others.first_where(other => other.area != one.area) is some(other) {
+      return :moved(one, other)
+    }
+  }
+
+  none
 }
 
 spec fn Images.show_the_same(self, first: Art, second: Art, region: Area) -> Bool {

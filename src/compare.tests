@@ -27,6 +27,21 @@ test "a difference in one channel, or in the alpha alone, is found" {
     is some(:pixel(Point { x: 5, y: 7 }, :blank, _, _))
 }
 
+test "the move that's reported is the first by code point" {
+  // The order in the files, and that of UTF-16, would each give another.
+  names: List<Text> = ["10", "2", "Z", "a", "a 1", "é", "\u{ff5e}", "\u{1f600}"]
+  lowest = each(0..names.size)
+  before = names.map(name => "lettering \"{name}\" -9 0 1 1")
+  after = before[..lowest] + before[lowest..].map(line => line.replace("-9", "-8"))
+  expect compared(before.reversed().join(" "), after.reversed().join(" "))
+      is some(:moved(one, other))
+    and (one.name, one.area.left, other.area.left) == (names[lowest], -9, -8)
+}
+
+test "names that only look alike are different letterings" {
+  expect compared("lettering \"\u{e9}\" -9 0 1 1", "lettering \"e\u{301}\" -8 0 1 1") is none
+}
+
 test "pages of different sizes differ" {
   expect difference(parse.episode("page 1 2"), parse.episode("page 2 1")) == :page_size
 }

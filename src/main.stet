@@ -66,6 +66,10 @@ fn verdict(difference: Difference?) -> Text {
       colors = "{write.color(first)} against {write.color(second)}"
       "different: pixel {point.x} {point.y} with {trial.name} lettering is {colors}"
     }
+    some(:moved(first, second)) => {
+      areas = "{write.area(first.area)} against {write.area(second.area)}"
+      "different: lettering \"{first.name}\" is at {areas}"
+    }
   }
 }
 

@@ -56,7 +56,7 @@ pub fn load(picture: Art, look_up: fn(Str) -> Entry) -> Translation {
   claim if succeeds { result.is_complete_for(picture) }
 
   var images = Map<Text, Centered>(), problems = List<(Lettering, Problem)>()
-  letterings = by_name(picture)
+  letterings = picture.letterings_by_name()
   for at, lettering in letterings {
     invariant not problems.is_empty()
       or every done in letterings[..at] { images.get(done.name)?.area == done.area }
@@ -70,13 +70,6 @@ pub fn load(picture: Art, look_up: fn(Str) -> Entry) -> Translation {
 
   if not problems.is_empty() { fail Incomplete { problems } }
   Translation { images }
-}
-
-// Lists each lettering once. Text is compared by its UTF-8, which is the order of its code points.
-fn by_name(picture: Art) -> List<Lettering> {
-  claim every lettering: Lettering { result.has(lettering) == (picture.uses_of(lettering) > 0) }
-
-  Set.of(picture.letterings()).keys().sorted_by(lettering => lettering.name[..])
 }
 
 fn image_for(lettering: Lettering, look_up: fn(Str) -> Entry) -> Centered {

@@ -63,7 +63,7 @@ fn Writer.add_plate(edit self, plate: Plate) -> Text {
   name
 }
 
-fn area(area: Area) -> Text {
+pub fn area(area: Area) -> Text {
   "{area.left} {area.top} {area.right - area.left} {area.bottom - area.top}"
 }
 
