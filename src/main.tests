@@ -4,6 +4,7 @@ import server/scenarios {
   CommandResult, check_all_or_nothing, check_concurrent, read_file, read_file_bytes, run_command,
   write_file,
 }
+import unicode
 import ./image { Image, Pixel }
 import ./model
 
@@ -527,6 +528,48 @@ test "the README's translation renders, from either version of the episode" with
     expect run_command("flatten rooftop flat").exit_code == 0
     expect run_command("render {each("rooftop", "flat")} en out")
       == printed(["001.png 800x1280 9233f347", "002.png 800x120 d929b826"])
+  })
+}
+
+test "the README's translation renders from a Mac's decomposed file names" with scenarios {
+  with_tool(() => {
+    write_file("rooftop", rooftop)
+    io.make_folders("mac")
+    for (name, bytes) in english { write_file("mac/{unicode.nfd(name)}", bytes) }
+    expect run_command("render rooftop mac out")
+      == printed(["001.png 800x1280 9233f347", "002.png 800x120 d929b826"])
+  })
+}
+
+test "a damaged file is found in either form, and the message spells the name as the episode does"
+    with scenarios {
+  with_tool(() => {
+    (composed, decomposed, long) = ("쿵", "\u{110f}\u{116e}\u{11bc}", "쿵".repeat(30))
+    io.make_folders("mac")
+    write_file("mac/{decomposed}.png", "Not a picture.\n")
+    write_file("mac/cafe\u{301}.png", "Not a picture.\n")
+    write_file(
+      "ep.comic",
+      """
+        {card}
+        lettering "{composed}" 0 0 4 4 lettering "{long}" 4 0 4 4 lettering "caf\u{e9}" 0 0 8 1
+        """,
+    )
+    expect run_command("render ep.comic mac out") == CommandResult {
+      exit_code: 2,
+      stderr: """
+        comicflat: lettering "caf\u{e9}" can't be read as an 8-bit RGBA PNG
+        comicflat: lettering "{composed}" can't be read as an 8-bit RGBA PNG
+        comicflat: lettering "{long}" has no image
+
+        """,
+    }
+
+    io.make_folders("en")
+    write_file("en/{composed}.png", "Not a picture.\n")
+    write_file("ep.comic", "{card} lettering \"{decomposed}\" 0 0 4 4")
+    expect run_command("render ep.comic en out")
+      == refusal("lettering \"{decomposed}\" can't be read as an 8-bit RGBA PNG")
   })
 }
 
