@@ -632,6 +632,59 @@ test "any name without a slash can have an image, and other files are ignored" w
   })
 }
 
+// Pieces of names, with their forms written out from Unicode's charts. An episode may spell a name
+// in a third way.
+table Letter      | spelled: Str       | composed: Str | decomposed: Str {
+  plain           | "a"                | "a"           | "a"
+  syllable        | "\u{cff5}"         | "\u{cff5}"    | "\u{110f}\u{116e}\u{11bc}"
+  jamo            | "\u{1103}\u{1162}" | "\u{b300}"    | "\u{1103}\u{1162}"
+  kana            | "\u{30c9}"         | "\u{30c9}"    | "\u{30c8}\u{3099}"
+  swapped_accents | "e\u{302}\u{323}"  | "\u{1ec7}"    | "e\u{323}\u{302}"
+  angstrom        | "\u{212b}"         | "\u{c5}"      | "A\u{30a}"
+  ligature        | "\u{fb01}"         | "\u{fb01}"    | "\u{fb01}"
+}
+
+type Stored = nothing | sound | damaged
+
+// A name that's repeated many times is too long for the disk, in some of its forms or in all.
+test "a lettering gets the first file that's there, of its name as spelled, composed and decomposed" (
+  letters: [Letter; 2],
+  is_long: Bool,
+  stored: [Stored; 3],
+) with scenarios {
+  with_tool(() => {
+    forms = [
+      letters.map(letter => "{letter.spelled}"),
+      letters.map(letter => "{letter.composed}"),
+      letters.map(letter => "{letter.decomposed}"),
+    ].map(pieces => pieces.join("").repeat(if is_long { 25 } else { 1 }))
+    file_names = forms.map(form => "{form}.png")
+    io.make_folders("en")
+
+    // Each file's pixel tells it apart. A damaged file has none.
+    var folder = Map<Text, Pixel?>()
+    for at, name in file_names {
+      if stored[at] == :nothing or name.size > 255 { continue }
+      pixel = Pixel { red: u8(at), green: 0, blue: 0, alpha: 255 }
+      file = png.encode(Image.new(1, [[pixel]]))
+      write_file("en/{name}", if stored[at] == :sound { file[..] } else { file[..20] })
+      folder[name] = if stored[at] == :sound { pixel } else { none }
+    }
+
+    lettering = "lettering \"{forms[0]}\""
+    write_file("ep.comic", "page 1 1 {lettering} 0 0 1 1")
+    outcome = run_command("render ep.comic en out")
+    found = file_names.first_where(name => folder.has(name))
+    if found is some(name) and folder[name] is some(pixel) {
+      expect outcome.exit_code == 0 and saved_image("out/001.png").rows == [[pixel]]
+    } else if found is none and file_names[0].size <= 255 {
+      expect outcome == refusal("{lettering} has no image")
+    } else {
+      expect outcome == refusal("{lettering} can't be read as an 8-bit RGBA PNG")
+    }
+  })
+}
+
 test "with no folder of lettering, no name has an image" with scenarios {
   with_tool(() => {
     expect run_command("render in fr out") == refusal(`lettering "대사" has no image`)

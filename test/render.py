@@ -6,6 +6,7 @@ import resource
 import struct
 import subprocess
 import time
+import unicodedata
 import zlib
 
 PROGRAM = os.environ["PROGRAM"]
@@ -110,6 +111,23 @@ write("odd", 'page 9 9 lettering "outside" 0 0 60 50')
 refusal = run("render", "odd", "en", "new", code=2)[-1]
 assert refusal == 'comicflat: lettering "outside" can\'t be read as an 8-bit RGBA PNG'
 assert not os.path.lexists("new")
+
+# A name that's too long for the disk has no file, so its other forms are tried. A link that can't
+# be followed is a file with that name, and comes first.
+short = "쿵" * 30
+long = unicodedata.normalize("NFD", short)
+write("long", f'page 60 50 lettering "{long}" 0 0 60 50')
+write("short", f'page 60 50 lettering "{short}" 0 0 60 50')
+assert run("render", "short", "en", "new", code=2) == [f'comicflat: lettering "{short}" has no image']
+assert run("render", "long", "en", "new", code=2)[0].endswith("can't be read as an 8-bit RGBA PNG")
+os.link("en/대사 1.png", f"en/{short}.png")
+assert run("render", "long", "en", "composed") == [f"001.png 60x50 {checksum:08x}"]
+for name, target in [("쾅", "쾅.png"), ("휙", "../out0/001.png")]:
+    os.symlink(target, f"en/{name}.png")
+    os.link("en/대사 1.png", unicodedata.normalize("NFD", f"en/{name}.png"))
+    write("odd", f'page 9 9 lettering "{name}" 0 0 60 50')
+    refusal = run("render", "odd", "en", "new", code=2)[-1]
+    assert refusal == f'comicflat: lettering "{name}" can\'t be read as an 8-bit RGBA PNG'
 
 # The largest slice, and the most slices.
 write("wide", "page 10000 10000 patch 0 0 10000 10000 #01020304")
