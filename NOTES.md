@@ -21,6 +21,8 @@ None.
     if the run is killed. All that it removes is a killed run's unfinished work on the same OUT.
 11. No slice is made unless every lettering has an image that fits its area.
 12. A step that can show at even one pixel, however faintly, is kept.
+13. A folder gives the same slices whether its file names are composed or decomposed, unless two of
+    them become one name.
 
 ## Other rules
 - Multiplying uses the W3C compositing formula: over nothing, a multiplied layer shows as it is.
@@ -54,10 +56,10 @@ None.
 - While one `render` is saving an OUT, a second one to that OUT is refused as busy.
 - An EPISODE or an OUT that's reached by a link inside LETTERING, and is outside it, is denied.
 - LETTERING is only looked in for the episode's own names. If it's missing, each "has no image", and
-  an episode with no lettering renders anyway. A link to nothing "has no image" too, and a name
-  that's too long for the disk "can't be read".
-- An image that's a link leading out of LETTERING "can't be read". The runtime adds a line of its
-  own about the link, above the list of problems.
+  an episode with no lettering renders anyway. A link to nothing counts as no file. A name that's
+  too long for the disk as the episode spells it "can't be read", unless another form of it is there.
+- An image that's a link leading out of LETTERING "can't be read", even if another form of its name
+  is there. The runtime adds a line of its own about the link, above the list of problems.
 - An image is centered in its whole declared area, even if some of that is off the page.
 - A PNG is damaged if any checksum is wrong, if it has too few or too many pixels, or if it's cut
   short. One that's both damaged and too large "can't be read". Spare bytes after its compressed

@@ -63,6 +63,10 @@ are ignored. Here's the example's English:
 | 대사 2 | 240x80 | `examples/en/대사 2.png` | 188x64 | ![WHAT WAS THAT?](<examples/en/대사 2.png>) |
 | 쿵 | 500x260 | `examples/en/쿵.png` | 396x140 | ![BOOM!](examples/en/쿵.png) |
 
+A file with exactly the lettering's name comes first, even if it's damaged. If there's none, the
+name's composed form (NFC) is tried, and then its decomposed form (NFD), as in files from some Macs.
+Within an episode, two names are the same lettering only if they're spelled exactly alike.
+
 The `render` command at the top makes the new folder tmp/rooftop-en, and prints a line for each
 slice in it:
 
@@ -238,8 +242,8 @@ Only tested:
   OUT is looked at only after the flattening. Links, folders, pipes and unreadable files are tried.
 - That the library sees through links and other spellings of the episode's path, and that a crash
   during its save leaves the old OUT or the new one.
-- That each lettering gets the file with its name, and that each problem is reported in the right
-  words and order, and for no image that's sound and fits.
+- That each lettering gets the file with its name, as it's spelled, composed or decomposed, and that
+  each problem is reported in the right words and order, and for no image that's sound and fits.
 - That PNGs are decoded and encoded correctly, that damaged ones are refused, and that each slice's
   file and printed line come from its pixels. Both directions are tried against Python's zlib.
 - That the library's new folder replaces nothing, and is whole or missing after a kill, a power loss,

@@ -208,7 +208,9 @@ fn look_up(folder: Path, name: Str) -> Entry {
     start = io.open(path).read_exact(0, png.signature.size) else return :unreadable
     if start == png.signature { :file(io.read(path)) } else { :unreadable }
   } catch _ {
-    :unreadable
+    // This doesn't follow links, so it finds one that leads outside or goes round in a loop.
+    is_there = io.exists(path) catch _ { false }
+    if is_there { :unreadable } else { :unreachable }
   }
 }
 

@@ -1,4 +1,5 @@
 // One language's images, each in its place on the page.
+import unicode
 import ./area { Area, Point }
 import ./art { Art, Lettering, Probe }
 import ./color
@@ -6,8 +7,12 @@ import ./image { Image, Pixel }
 import ./png
 import ./shade { Shade }
 
-// What a language's folder has for a lettering.
-pub type Entry = missing | unreadable | file(List<u8>)
+// What a language's folder has under one name.
+pub type Entry =
+  | missing
+  | unreachable  // The name can't be looked up, as when it's too long for the disk.
+  | unreadable
+  | file(List<u8>)
 
 pub type Problem = bad_name | unreadable | missing | too_large(width: Int, height: Int)
 
@@ -51,7 +56,7 @@ spec fn Centered.pixel(self, point: Point) -> Pixel {
   row.get(x) else image.clear
 }
 
-// `look_up` is given the name of each image's file, once. Fails if any lettering has a problem.
+// `look_up` is given a file's name. Fails if any lettering has a problem.
 pub fn load(picture: Art, look_up: fn(Str) -> Entry) -> Translation {
   claim if succeeds { result.is_complete_for(picture) }
 
@@ -74,9 +79,9 @@ pub fn load(picture: Art, look_up: fn(Str) -> Entry) -> Translation {
 
 fn image_for(lettering: Lettering, look_up: fn(Str) -> Entry) -> Centered {
   if lettering.name.has('/') { fail Problem.bad_name }
-  found = match look_up("{lettering.name}.png") {
+  found = match entry_for("{lettering.name}.png", look_up) {
     :missing => fail Problem.missing
-    :unreadable => fail Problem.unreadable
+    :unreachable | :unreadable => fail Problem.unreadable
     :file(bytes) => png.read(bytes) else fail Problem.unreadable
   }
 
@@ -85,6 +90,19 @@ fn image_for(lettering: Lettering, look_up: fn(Str) -> Entry) -> Centered {
   }
 
   Centered { image: found.decode(), area: lettering.area }
+}
+
+// Takes the first file that's there, even if it's damaged. If there's none, the answer is the one
+// for the name as it's spelled.
+fn entry_for(name: Str, look_up: fn(Str) -> Entry) -> Entry {
+  exact = look_up(name)
+  if exact is :unreadable | :file(_) { return exact }
+  for form in [unicode.nfc(name), unicode.nfd(name)] {
+    entry = look_up(form)
+    if entry is :unreadable | :file(_) { return entry }
+  }
+
+  exact
 }
 
 pub fn Problem.message(self, lettering: Lettering) -> Text {
