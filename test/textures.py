@@ -1,0 +1,48 @@
+#!/usr/bin/env python3
+# Runs textures of thousands of patches through the built program, and limits what they cost. Times
+# are the processor's, since the other scripts run alongside. Memory is measured by hand.
+import os
+import resource
+import subprocess
+
+PROGRAM = os.environ["PROGRAM"]
+
+
+# Returns what the program printed, and how long it took.
+def run(*arguments, seconds):
+    before = sum(resource.getrusage(resource.RUSAGE_CHILDREN)[:2])
+    ran = subprocess.run([PROGRAM, *arguments], capture_output=True, text=True, timeout=4 * seconds)
+    taken = sum(resource.getrusage(resource.RUSAGE_CHILDREN)[:2]) - before
+    assert ran.returncode == 0, ran
+    assert taken < seconds, f"{arguments} took {taken:.1f} seconds"
+    return ran.stdout, taken
+
+
+# Saves the layers on a white page as NAME, and flattens it to NAME.flat. Returns the number of
+# layers that are left, and how long it took.
+def flatten(name, height, layers, seconds):
+    with open(name, "w") as file:
+        file.write("\n".join([f"page 800 {height} patch 0 0 800 {height} #fffdf7", *layers]))
+    report, taken = run("flatten", name, f"{name}.flat", seconds=seconds)
+    return int(report.split("after: ")[1].split()[0].replace(",", "")), taken
+
+
+def art(height):
+    return [
+        f"patch {i * 37 % 800} {i * 19} {5 + i * 13 % 300} {5 + i * 29 % 300} #{i * 1741:06x}"
+        for i in range(height * 5000 // 96_000)
+    ]
+
+
+def lettering(height):
+    return [f'lettering "{i}" {60 + i % 2 * 400} {i * 435} 300 200' for i in range(height // 435)]
+
+
+def washes(height, paint):
+    return [f"patch {i} 0 {800 - 2 * i} {height} {paint}" for i in range(256)]
+
+
+# A haze over a whole episode.
+layers = art(96_000) + lettering(96_000) + washes(96_000, "#ffffff01")
+assert flatten("haze", 96_000, layers, seconds=30)[0] == 222
+run("compare", "haze", "haze.flat", seconds=30)
