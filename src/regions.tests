@@ -1,3 +1,4 @@
+import random
 import ./model
 import ./parse
 
@@ -28,4 +29,23 @@ test "a page is cut into regions that have each pixel once" (seed: u64) {
       expect regions.count(region => region.has(Point { x, y })) == 1
     }
   }
+}
+
+// Fixed art of any kind that fills the middle, and can be seen through.
+fn any_wash(edit rng: random.Rng) -> Text {
+  patch = "patch {rng.below(4)} {rng.below(4)} 6 6 #{rng.below(1 << 24).hex(6)}80"
+  [
+    patch,
+    "{patch} opacity 1/3",
+    "{patch} mask \{ {patch} }",
+    "group opacity 1/2 \{ {patch} {patch} multiply }",
+  ][rng.below(4)]
+}
+
+// Every command looks at smaller and smaller regions, and would blend each layer again in each.
+test "any number of washes with one blend leave one layer in a region" (seed: u64, more: u8) {
+  var rng = random.new(seed), layers = `patch 4 4 1 1 #ff0000 lettering "a" 0 0 9 9`
+  blend = each("cover", "multiply")
+  for _ in 0..2 + more % 20 { layers += " group {blend} \{ {any_wash(edit rng)} }" }
+  expect within(picture(layers), middle) is some(:group([_, _, top])) and top.art.layer_count() == 0
 }
