@@ -41,9 +41,10 @@ That has two limits:
 - A file that's edited by hand and keeps the mark will be replaced. To keep it, delete that line.
 
 `compare FIRST SECOND` compares any two files, and shows a pixel that differs. Each lettering gets a
-blank, a solid, a translucent and a speckled image, repeated across its area. If the pages' sizes
-and their pixels are the same, it looks for a name that both files use with different areas, even
-one that never shows, and shows the first by code point:
+blank, a solid, a translucent and a speckled image, repeated across its area. They needn't be
+painted where both files come down to the same steps. If the pages' sizes and their pixels are the
+same, it looks for a name that both files use with different areas, even one that never shows, and
+shows the first by code point:
 
     different: lettering "쿵" is at 0 1000 500 260 against 30 1000 470 260
 

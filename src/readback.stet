@@ -15,7 +15,7 @@ pub fn episodes_match(first: Episode, second: Episode) -> Bool {
   first.page == second.page and layers_match(first.layers, second.layers)
 }
 
-spec fn are_alike(first: Art, second: Art) -> Bool {
+pub spec fn are_alike(first: Art, second: Art) -> Bool {
   same_picture(first, second) and same_lettering(first, second)
 }
 
@@ -46,7 +46,7 @@ fn layers_match(first: [Layer], second: [Layer]) -> Bool {
   true
 }
 
-fn arts_match(first: Art, second: Art) -> Bool {
+pub fn arts_match(first: Art, second: Art) -> Bool {
   claim if result { are_alike(first, second) }
 
   // The writer puts a group around a mask, and around art that needs more than one line.

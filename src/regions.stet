@@ -1,8 +1,11 @@
 // Cuts a page into regions in which no edge of any layer falls. A region like that has one color,
 // apart from its lettering, so the work on an episode depends on its layers and not on its pixels.
+part proofs/regions
+
 import ./area { Area, Point }
 import ./art { Art, Layer, Plate, Probe, Tile, painted, tiled }
-import ./shade { Shade }
+import ./color { Channel, Color }
+import ./shade { Blend, Shade }
 
 pub spec fn is_clear_in(art: Art, region: Area) -> Bool {
   every probe: Probe {
@@ -79,7 +82,8 @@ fn are_solid_over(tiles: [Tile], region: Area) -> Bool {
 }
 
 // Returns the art without the parts that are outside the region or hidden there, or none if that
-// leaves nothing.
+// leaves nothing. Washes are blended where they can be, so that it's done once here, and not again
+// in each smaller region and for each pixel of lettering.
 pub fn within(art: Art, region: Area) -> Art? {
   claim if result is some(part) { agree_in(part, art, region) } else { is_clear_in(art, region) }
 
@@ -99,8 +103,9 @@ fn part_within(art: Art, region: Area) -> Part? {
 
   match art {
     :plate(plate) => {
-      tiles = tiles_within(plate.tiles, region)
+      var tiles = tiles_within(plate.tiles, region)
       if tiles.is_empty() { return none }
+      if tiles.size == 1 and tiles[0].area.contains(region) { tiles[0].area = region }
       is_solid = are_solid_over(tiles, region)
       Part { art: :plate(Plate { tiles }), is_solid }
     }
@@ -108,17 +113,28 @@ fn part_within(art: Art, region: Area) -> Part? {
       if lettering.area.overlaps(region) { Part { art, is_solid: false } } else { none }
     }
     :group(layers) => {
-      (parts, is_solid) = layers_within(layers, region)
-      if parts.is_empty() { none } else { Part { art: :group(parts), is_solid } }
+      var (parts, is_solid) = layers_within(layers, region)
+      if parts.size > 1 { return Part { art: :group(parts), is_solid } }
+      only = try parts.pop()
+      Part { art: take only.art, is_solid }
     }
     :faded(inner, opacity) => {
       part = try part_within(inner, region)
+      if wash_color(part.art, region) is some(color) {
+        return Part { art: wash(color.through(Color.of_opacity(opacity)), region), is_solid: false }
+      }
+
       Part { art: :faded(take part.art, opacity), is_solid: false }
     }
     :masked(inner, mask) => {
       stencil = try part_within(mask, region)
       part = try part_within(inner, region)
       if stencil.is_solid { return part }
+      if wash_color(part.art, region) is some(color)
+          and wash_color(stencil.art, region) is some(opening) {
+        return Part { art: wash(color.through(opening), region), is_solid: false }
+      }
+
       Part { art: :masked(take part.art, take stencil.art), is_solid: false }
     }
   }
@@ -141,10 +157,42 @@ fn layers_within(layers: [Layer], region: Area) -> (List<Layer>, Bool) {
       if layer.blend == :cover { parts.clear() }
     }
 
-    parts.push(Layer { art: take part.art, blend: layer.blend })
+    add_layer(edit parts, Layer { art: take part.art, blend: layer.blend }, region)
   }
 
   (parts, is_solid)
+}
+
+// Blends the layer into the top one if both are washes, and have the same blend or are the lowest.
+fn add_layer(edit layers: List<Layer>, take layer: Layer, region: Area) {
+  claim every probe: Probe {
+    if region.has(probe.point) {
+      painted(layers, probe, Shade.clear()) == (old layer).art.shade(probe)
+        .over(painted(old layers, probe, Shade.clear()), (old layer).blend)
+    }
+  }
+
+  if wash_color(layer.art, region) is some(color)
+      and layers.last() is some(below)
+      and (layers.size == 1 or below.blend == layer.blend)
+      and wash_color(below.art, region) is some(backdrop) {
+    proof colors_merge(color, backdrop, layer.blend)
+    mixed = color.over(backdrop, layer.blend)
+    layers[layers.size - 1].art = wash(mixed, region)
+  } else {
+    layers.push(layer)
+  }
+}
+
+// A wash is one tile that's just the size of the region.
+fn wash(take color: Color, region: Area) -> Art {
+  :plate(Plate { tiles: [Tile { area: region, color: Frozen.of(color) }] })
+}
+
+// Returns none if the art isn't a wash.
+fn wash_color(art: Art, region: Area) -> read Color? {
+  :plate(Plate { tiles: [tile], .. }) = art else return none
+  if tile.area == region { tile.color.value } else { none }
 }
 
 fn tiles_within(tiles: [Tile], region: Area) -> List<Tile> {

@@ -16,8 +16,8 @@ const middle = Area { left: 3, top: 3, right: 6, bottom: 6 }
 test "what's outside a region or hidden there is left out" {
   expect within(picture("patch 0 0 3 9 #000000"), middle) is none
   expect within(picture("patch 4 4 1 1 #ff0000 patch 0 0 9 9 #000000"), middle)
-    == picture("patch 0 0 9 9 #000000")
-  seen = picture("patch 4 4 1 1 #ff0000 patch 0 0 9 9 #000000 multiply patch 0 0 9 9 #000000fe")
+    == parse.episode("page 9 9 patch 3 3 3 3 #000000").layers[0].art
+  seen = picture("patch 4 4 1 1 #ff0000 patch 3 3 3 3 #000000 multiply patch 3 3 3 3 #000000fe")
   expect within(seen, middle) == seen
 }
 
