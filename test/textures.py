@@ -1,6 +1,5 @@
-#!/usr/bin/env python3
-# Runs textures of thousands of patches through the built program, and limits what they cost. Times
-# are the processor's, since the other scripts run alongside. Memory is measured by hand.
+# Helpers for the scripts that limit what a texture of thousands of patches costs. Times are the
+# processor's, since the scripts run side by side. Memory is measured by hand.
 import os
 import random
 import resource
@@ -46,22 +45,3 @@ def group(settings, layers):
 
 def shuffled(layers):
     return rng.sample(layers, len(layers))
-
-
-def washes(height, paint):
-    return [f"patch {i} 0 {800 - 2 * i} {height} {paint}" for i in range(256)]
-
-
-# A haze over a whole episode.
-layers = art(96_000) + lettering(96_000) + washes(96_000, "#ffffff01")
-assert flatten("haze", 96_000, layers, seconds=30)[0] == 222
-run("compare", "haze", "haze.flat", seconds=30)
-
-# Other hazes, over a tenth of one. Each takes about a second.
-for name, haze in {
-    "tinted": washes(9600, "#c8d0ff02"),
-    "faint": washes(9600, "#ffffff opacity 1%")[::-1],
-    "shading": shuffled(washes(9600, "#8080c003 multiply")),
-    "faded": group("opacity 2/3", washes(9600, "#ffffff01")),
-}.items():
-    assert flatten(name, 9600, art(9600) + lettering(9600) + haze, seconds=10)[0] == 24
