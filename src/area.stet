@@ -23,6 +23,16 @@ pub fn Area.contains(self, other: Area) -> Bool {
   @left <= other.left and other.right <= @right and @top <= other.top and other.bottom <= @bottom
 }
 
+// Returns the smallest area that contains both.
+pub fn Area.around(self, other: Area) -> Area {
+  Area {
+    left: min(@left, other.left),
+    top: min(@top, other.top),
+    right: max(@right, other.right),
+    bottom: max(@bottom, other.bottom),
+  }
+}
+
 // Returns the area that the two make, if `next` lies exactly along this one's right or bottom edge.
 pub fn Area.joined_with(self, next: Area) -> Area? {
   claim if result is some(both) {

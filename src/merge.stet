@@ -4,6 +4,7 @@ part proofs/merge
 import ./art { Layer, Lettering, Probe, painted, same_lettering, uses_in }
 import ./overlap { are_apart, lies_on_solid, never_meet }
 import ./shade { Blend, Shade }
+import ./stack { Stack, bounds }
 
 // Two layers may trade places only if their blending allows it, or they don't overlap.
 spec fn may_trade(lower: Layer, upper: Layer) -> Bool {
@@ -43,15 +44,16 @@ pub spec fn act_as_one(layers: [Layer], blend: Blend) -> Bool {
 
 // Returns true if layers that act as one still do with `next` on top. Shading that multiplies can
 // join layers that cover, if they hide the backdrop from it.
-pub fn can_join(layers: [Layer], next: Layer, blend: Blend) -> Bool {
-  claim if result and act_as_one(layers, blend) { act_as_one(layers + [next], blend) }
+pub fn can_join(edit run: Stack, next: Layer, blend: Blend) -> Bool {
+  claim run.layers == old run.layers
+  claim if result and act_as_one(run.layers, blend) { act_as_one(run.layers + [next], blend) }
 
   if next.blend == blend {
-    proof like_layer_joins(layers, next)
+    proof like_layer_joins(run.layers, next)
     return true
   }
 
-  blend == :cover and lies_on_solid(next.art, layers)
+  blend == :cover and lies_on_solid(next.art, edit run)
 }
 
 // Each layer goes in the earliest run that it can reach. So lettering sinks too, which lets the
@@ -102,7 +104,7 @@ pub fn merged(take layers: List<Layer>) -> List<Layer> {
 type Run = base | plate(Blend) | lettering
 
 // A stack in two parts, with the run below the rest.
-type Split { run: List<Layer> = [], rest: List<Layer> = [] }
+type Split { run: List<Layer>, rest: List<Layer> }
 
 // Moves each layer that suits this kind of run to the bottom, if it can get there.
 //
@@ -126,55 +128,58 @@ fn gather(take layers: List<Layer>, kind: Run, edit unchecked: List<Int>) -> Spl
   claim if kind is :plate(blend) { act_as_one(result.run, blend) }
 
   counts = replace(edit unchecked, [])
-  var split = Split {}
+  var run = Stack(), rest = Stack()
   var kept_below = List<Int>()  // For each layer, how many of those below it are in the rest.
   for at, layer in take layers {
     // The run and then the rest paint what the layers so far did.
     invariant every probe: Probe {
       every backdrop: Shade {
-        painted(split.rest, probe, painted(split.run, probe, backdrop))
+        painted(rest.layers, probe, painted(run.layers, probe, backdrop))
           == painted((old layers)[..at], probe, backdrop)
       }
     }
 
     // No layer so far has passed one that it may not trade with.
-    invariant keeps_order(split.run + split.rest, (old layers)[..at])
+    invariant keeps_order(run.layers + rest.layers, (old layers)[..at])
 
-    proof next_layer_keeps_order(split.run, split.rest, (old layers)[..at], layer)
+    proof next_layer_keeps_order(run.layers, rest.layers, (old layers)[..at], layer)
     suits = match kind {
       :base => layer.art.is_fixed()
-      :plate(blend) => layer.art.is_fixed() and can_join(split.run, layer, blend)
+      :plate(blend) => layer.art.is_fixed() and can_join(edit run, layer, blend)
       :lettering => not layer.art.is_fixed()
     }
 
-    kept_below.push(split.rest.size)
+    kept_below.push(rest.layers.size)
     var count = kept_below[counts[at]]
     if suits {
-      found = obstacle(layer, split.rest, count) else {
-        split.sink(layer)
+      found = obstacle(layer, edit rest, count) else {
+        sink(layer, edit run, rest.layers)
         continue
       }
 
       count = found + 1
     }
 
-    split.rest.push(layer)
+    rest.push(layer)
     unchecked.push(count)
   }
 
-  split
+  Split { run: run.into_layers(), rest: rest.into_layers() }
 }
 
 // Returns the position of a layer that this one can't pass. The first `unchecked` are tried first,
 // so a layer that's held up for many runs isn't compared with all of the others each time.
-fn obstacle(layer: Layer, others: [Layer], unchecked: Int) -> Int? {
+fn obstacle(layer: Layer, edit others: Stack, unchecked: Int) -> Int? {
+  claim others.layers == old others.layers
   claim if result is none {
-    every other in others { may_trade(other, layer) }
+    every other in others.layers { may_trade(other, layer) }
   }
 
   // What's in the way is usually close by in the stack, so the search starts at the top.
-  if others[..unchecked].find_last_where(other => blocks(other, layer)) is some(at) { return at }
-  unchecked + try others[unchecked..].find_last_where(other => blocks(other, layer))
+  if others.layers.is_empty() { return none }
+  area = try bounds(layer.art)
+  others.find_last(0, unchecked, area, other => blocks(other, layer))
+    else others.find_last(unchecked, others.layers.size, area, other => blocks(other, layer))
 }
 
 fn blocks(lower: Layer, upper: Layer) -> Bool {
@@ -185,24 +190,24 @@ fn blocks(lower: Layer, upper: Layer) -> Bool {
 }
 
 // Puts a layer that was above the rest below them. Nothing else changes the order of layers.
-fn Split.sink(edit self, take layer: Layer) {
-  proved require every other in @rest { may_trade(other, layer) }
-  claim @run == old @run + [old layer] and @rest == old @rest
+fn sink(take layer: Layer, edit run: Stack, rest: [Layer]) {
+  proved require every other in rest { may_trade(other, layer) }
+  claim run.layers == old run.layers + [old layer]
   claim every probe: Probe {
     every backdrop: Shade {
-      painted(@rest, probe, painted(@run, probe, backdrop))
-        == painted(@rest + [old layer], probe, painted(old @run, probe, backdrop))
+      painted(rest, probe, painted(run.layers, probe, backdrop))
+        == painted(rest + [old layer], probe, painted(old run.layers, probe, backdrop))
     }
   }
 
   prove every probe: Probe {
     every backdrop: Shade {
-      painted(@rest, probe, layer.art.shade(probe).over(backdrop, layer.blend))
-        == layer.art.shade(probe).over(painted(@rest, probe, backdrop), layer.blend)
+      painted(rest, probe, layer.art.shade(probe).over(backdrop, layer.blend))
+        == layer.art.shade(probe).over(painted(rest, probe, backdrop), layer.blend)
     }
   } by {
-    layer_passes(layer, @rest, probe, backdrop)
+    layer_passes(layer, rest, probe, backdrop)
   }
 
-  @run.push(layer)
+  run.push(layer)
 }

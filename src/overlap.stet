@@ -2,8 +2,9 @@
 // declared area, and as opaque nowhere.
 import ./area { Area }
 import ./art { Art, Layer, Probe, painted }
-import ./regions { has_solid_layer, is_clear_in }
+import ./regions { is_clear_in, is_solid_over }
 import ./shade { Shade }
+import ./stack { Stack, bounds }
 
 // No pixel ever has something of both.
 pub spec fn never_meet(first: Art, second: Art) -> Bool {
@@ -38,19 +39,75 @@ fn avoids(art: Art, area: Area) -> Bool {
   }
 }
 
-// Returns true only if the layers of `ground` are opaque wherever the art shows.
-pub fn lies_on_solid(art: Art, ground: [Layer]) -> Bool {
+pub fn is_apart_from_all(art: Art, edit others: Stack) -> Bool {
+  claim others.layers == old others.layers
   claim if result {
+    every other in others.layers { never_meet(art, other.art) }
+  }
+
+  area = bounds(art) else return true
+  others.find_last(0, others.layers.size, area, other => not are_apart(art, other.art)) is none
+}
+
+pub spec fn is_backed(art: Art, ground: [Layer]) -> Bool {
+  every probe: Probe {
+    art.shade(probe) == Shade.clear() or painted(ground, probe, Shade.clear()).is_opaque()
+  }
+}
+
+spec fn is_opaque_at(ground: [Layer], area: Area) -> Bool {
+  every probe: Probe {
+    if area.has(probe.point) { painted(ground, probe, Shade.clear()).is_opaque() }
+  }
+}
+
+proof fn one_layer_is_enough(ground: [Layer]) {
+  claim every layer in ground {
     every probe: Probe {
-      art.shade(probe) == Shade.clear() or painted(ground, probe, Shade.clear()).is_opaque()
+      if layer.art.shade(probe).is_opaque() { painted(ground, probe, Shade.clear()).is_opaque() }
     }
   }
 
+  if not ground.is_empty() { one_layer_is_enough(ground[..ground.size - 1]) }
+}
+
+// Returns true only if the layers of `ground` are opaque wherever the art shows.
+pub fn lies_on_solid(art: Art, edit ground: Stack) -> Bool {
+  claim ground.layers == old ground.layers
+  claim if result { is_backed(art, ground.layers) }
+
   match art {
-    :plate(plate) => plate.tiles.all(tile => has_solid_layer(ground, tile.area))
-    :lettering(lettering) => has_solid_layer(ground, lettering.area)
-    :group(layers) => layers.all(layer => lies_on_solid(layer.art, ground))
-    :faded(inner, _) => lies_on_solid(inner, ground)
-    :masked(inner, mask) => lies_on_solid(mask, ground) or lies_on_solid(inner, ground)
+    :plate(plate) => {
+      for at, tile in plate.tiles {
+        invariant ground.layers == old ground.layers
+        invariant every done in plate.tiles[..at] { is_opaque_at(ground.layers, done.area) }
+
+        if not is_solid_at(edit ground, tile.area) { return false }
+      }
+
+      true
+    }
+    :lettering(lettering) => is_solid_at(edit ground, lettering.area)
+    :group(layers) => {
+      for at, layer in layers {
+        invariant ground.layers == old ground.layers
+        invariant every done in layers[..at] { is_backed(done.art, ground.layers) }
+
+        if not lies_on_solid(layer.art, edit ground) { return false }
+      }
+
+      true
+    }
+    :faded(inner, _) => lies_on_solid(inner, edit ground)
+    :masked(inner, mask) => lies_on_solid(mask, edit ground) or lies_on_solid(inner, edit ground)
   }
+}
+
+fn is_solid_at(edit ground: Stack, area: Area) -> Bool {
+  claim ground.layers == old ground.layers
+  claim if result { is_opaque_at(ground.layers, area) }
+
+  proof one_layer_is_enough(ground.layers)
+
+  ground.find_last(0, ground.layers.size, area, layer => is_solid_over(layer.art, area)) is not none
 }

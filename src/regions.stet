@@ -13,7 +13,7 @@ pub spec fn is_clear_in(art: Art, region: Area) -> Bool {
   }
 }
 
-spec fn is_opaque_in(art: Art, region: Area) -> Bool {
+pub spec fn is_opaque_in(art: Art, region: Area) -> Bool {
   every probe: Probe {
     if region.has(probe.point) { art.shade(probe).is_opaque() }
   }
@@ -36,7 +36,7 @@ pub spec fn is_uniform(art: Art, region: Area) -> Bool {
 
 // Returns true only if the art is opaque all over the region. It may miss that when several patches
 // share the job.
-fn is_solid_over(art: Art, region: Area) -> Bool {
+pub fn is_solid_over(art: Art, region: Area) -> Bool {
   claim if result { is_opaque_in(art, region) }
 
   match art {
@@ -47,7 +47,7 @@ fn is_solid_over(art: Art, region: Area) -> Bool {
   }
 }
 
-pub fn has_solid_layer(layers: [Layer], region: Area) -> Bool {
+fn has_solid_layer(layers: [Layer], region: Area) -> Bool {
   claim if result {
     every probe: Probe {
       if region.has(probe.point) { painted(layers, probe, Shade.clear()).is_opaque() }

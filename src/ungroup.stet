@@ -4,8 +4,9 @@ import ./art {
   Art, Layer, Lettering, Probe, Tile, painted, same_lettering, same_picture, tiled, uses_in,
 }
 import ./merge { act_as_one, can_join, merged }
-import ./overlap { are_apart, lies_on_solid }
+import ./overlap { is_apart_from_all, lies_on_solid }
 import ./shade { Blend, Shade }
+import ./stack { Stack }
 
 // Drawing the layers one by one does the same as drawing the art with this blend.
 spec fn stand_for(layers: [Layer], art: Art, blend: Blend) -> Bool {
@@ -109,9 +110,9 @@ fn are_opaque(tiles: [Tile]) -> Bool {
 // Opening a panel saves its group and its mask, and each of its plates may then merge with one
 // outside. That isn't sure, so they only count as far as merging has already saved layers inside.
 fn is_worth_clipping(runs: [Layer], stencil: Art, merged_away: Int) -> Bool {
-  opening = [Layer { art: stencil, blend: :cover }]
+  var opening = Stack([Layer { art: stencil, blend: :cover }])
   added = runs.sum(layer => {
-    if layer.art.is_fixed() or lies_on_solid(layer.art, opening) { return 0 }
+    if layer.art.is_fixed() or lies_on_solid(layer.art, edit opening) { return 0 }
 
     // A second mask needs a group around the layer.
     if layer.art is :masked(_, _) { 2 } else { 1 }
@@ -130,10 +131,10 @@ fn clipped(layers: [Layer], stencil: Art) -> List<Layer> {
 
   claim every lettering: Lettering { uses_in(result, lettering) == uses_in(layers, lettering) }
 
-  opening = [Layer { art: stencil, blend: :cover }]
+  var opening = Stack([Layer { art: stencil, blend: :cover }])
   var cut = List<Layer>()
   for layer in layers {
-    art: Art = if lies_on_solid(layer.art, opening) {
+    art: Art = if lies_on_solid(layer.art, edit opening) {
       layer.art
     } else {
       :masked(layer.art, copy stencil)
@@ -149,27 +150,27 @@ fn clipped(layers: [Layer], stencil: Art) -> List<Layer> {
 fn loosened(layers: [Layer], blend: Blend) -> List<Layer>? {
   claim if result is some(loose) { stand_for(loose, :group(layers), blend) }
 
-  var loose = List<Layer>()
+  var loose = Stack()
   for at, layer in layers {
     invariant every probe: Probe {
-      painted(loose, probe, Shade.clear()) == painted(layers[..at], probe, Shade.clear())
+      painted(loose.layers, probe, Shade.clear()) == painted(layers[..at], probe, Shade.clear())
     }
 
     invariant every lettering: Lettering {
-      uses_in(loose, lettering) == uses_in(layers[..at], lettering)
+      uses_in(loose.layers, lettering) == uses_in(layers[..at], lettering)
     }
 
-    if can_join(loose, layer, blend) {
+    if can_join(edit loose, layer, blend) {
       loose.push(layer)
-    } else if loose.all(other => are_apart(layer.art, other.art)) {
+    } else if is_apart_from_all(layer.art, edit loose) {
       // Its own blend did nothing, with only the group's clear sheet below it.
       next = Layer { art: layer.art, blend }
-      proof merge.like_layer_joins(loose, next)
+      proof merge.like_layer_joins(loose.layers, next)
       loose.push(next)
     } else {
       return none
     }
   }
 
-  loose
+  loose.into_layers()
 }
