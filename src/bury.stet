@@ -23,27 +23,26 @@ spec fn shows(steps: [Layer], at: Int, probe: Probe) -> Bool {
     and not any later in at + 1..steps.size { hides_below(steps[later], probe) }
 }
 
-spec fn is_buried_draw(steps: [Layer], at: Int, page: Area) -> Bool {
-  0 <= at < steps.size and steps[at].art is :plate(_) and every probe: Probe {
+spec fn is_buried_art(steps: [Layer], at: Int, page: Area) -> Bool {
+  0 <= at < steps.size and steps[at].art.is_without_lettering() and every probe: Probe {
     if page.has(probe.point) { not shows(steps, at, probe) }
   }
 }
 
-// Those of the first `count` steps that aren't buried draws, in order.
+// Those of the first `count` steps that aren't buried fixed art, in order.
 spec fn unburied(steps: [Layer], count: Int, page: Area) -> [Layer] {
   decreases count
 
   if count <= 0 or count > steps.size { return [] }
   unburied(steps, count - 1, page)
-    + if is_buried_draw(steps, count - 1, page) { [] } else { [steps[count - 1]] }
+    + if is_buried_art(steps, count - 1, page) { [] } else { [steps[count - 1]] }
 }
 
-// Once a stack is baked, each step is a plain draw or has lettering. Only a draw is ever left out,
-// since lettering is never lost, even if it's buried.
+// Only fixed art is ever left out, since lettering is never lost, even if it's buried.
 pub fn without_buried(take steps: List<Layer>, page: Area) -> List<Layer> {
   proved require every step in steps { is_baked(step.art, page) }
 
-  // Each buried draw is left out, and each step that shows at even one pixel is kept.
+  // Each buried step without lettering is left out, and each that shows at even one pixel is kept.
   claim result == unburied(old steps, (old steps).size, page)
 
   // No pixel changes, and no lettering is lost.
@@ -58,34 +57,82 @@ pub fn without_buried(take steps: List<Layer>, page: Area) -> List<Layer> {
   claim every lettering: Lettering { uses_in(result, lettering) == uses_in(old steps, lettering) }
   claim every step in result { is_baked(step.art, page) }
 
-  exposed = exposed_draws(steps, page)
+  staying = staying_steps(steps, page)
   var kept = List<Layer>()
   for at, step in take steps {
     invariant kept == unburied(old steps, at, page)
 
-    if step.art is not :plate(_) or exposed.has(at) { kept.push(step) }
+    if staying.has(at) { kept.push(step) }
   }
 
   kept
 }
 
-// Returns the positions of the draws that aren't buried.
-fn exposed_draws(steps: [Layer], page: Area) -> Set<Int> {
+// Returns the positions of the steps that have lettering or aren't buried.
+fn staying_steps(steps: [Layer], page: Area) -> Set<Int> {
   proved require every step in steps { is_baked(step.art, page) }
-  claim every at in 0..steps.size {
-    if steps[at].art is :plate(_) { result.has(at) == not is_buried_draw(steps, at, page) }
-  }
+  claim every at in 0..steps.size { result.has(at) == not is_buried_art(steps, at, page) }
 
   pieces = pieces_of(steps)
-  var exposed = Set<Int>()
+  var exposed = Set<Int>(), staying = Set<Int>()
   add_exposed(pieces, page, edit exposed)
-  prove every at in 0..steps.size {
-    if steps[at].art is :plate(_) { exposed.has(at) == not is_buried_draw(steps, at, page) }
-  } by {
-    pieces_tell_what_is_buried(pieces, steps, at, page)
+  for at, step in steps {
+    invariant every done: Int {
+      staying.has(done) == (0 <= done < at and not is_buried_art(steps, done, page))
+    }
+
+    proof pieces_tell_what_is_buried(pieces, steps, at, page)
+    stays = if step.art is :plate(_) {
+      exposed.has(at)
+    } else {
+      not step.art.is_fixed() or is_uncovered(steps, at, pieces, page)
+    }
+
+    if stays { staying.add(at) }
   }
 
-  exposed
+  staying
+}
+
+// Fixed art that isn't a plain draw is rare, so each such step gets a search of its own.
+fn is_uncovered(steps: [Layer], at: Size, pieces: [Piece], page: Area) -> Bool {
+  proved require at < steps.size and steps[at].art.is_without_lettering()
+  proved require are_pieces_of(pieces, steps) and every step in steps { is_baked(step.art, page) }
+  claim result == not is_buried_art(steps, at, page)
+
+  lids = pieces.filter(piece => piece.hides and piece.step > at)
+  proof plates.fixed_art_ignores_inks(steps[at].art)
+  prove every probe: Probe {
+    is_under(lids, probe.point)
+      == any later in at + 1..steps.size { hides_below(steps[later], probe) }
+  }
+
+  shows_past(steps[at].art, lids, page)
+}
+
+// Returns true if the art paints a pixel of the region that's under none of the lids.
+fn shows_past(art: Art, lids: [Piece], region: Area) -> Bool {
+  claim result == any probe: Probe {
+    region.has(probe.point)
+      and not is_under(lids, probe.point)
+      and plates.bare_shade(art, probe) != Shade.clear()
+  }
+
+  near = lids.filter(lid => lid.area.overlaps(region))
+  if near.any(lid => lid.area.contains(region)) { return false }
+  part = regions.within(art, region) else return false
+  (one, other) = if not near.is_empty() {
+    regions.halves_along(near.map(lid => lid.area), region)
+  } else if not regions.is_even(part, region) {
+    regions.halves(part, region)
+  } else {
+    color = part.color_at(region.corner(), Map())
+    prove plates.bare_shade(art, Probe { point: region.corner(), channel: :red, inks: Map() })
+      == color.shade(:red)
+    return not color.is_clear()
+  }
+
+  shows_past(part, near, one) or shows_past(part, near, other)
 }
 
 // A tile of the draw that's at position `step`, and whether it hides the steps before that.

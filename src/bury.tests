@@ -97,6 +97,29 @@ test "the steps that are left are the model's, in order" (seed: u32) {
   }
 }
 
+test "fixed art that's left as a group is buried like a draw" (seed: u32) {
+  for round in 0..10 {
+    source = crowded_source(u64(Int(seed) * 10 + round))
+    (draws, page) = steps_of(source)
+    groups = parse.episode(source).layers
+    steps = List.filled_by(draws.size, at => if at % 2 == 0 { groups[at] } else { draws[at] })
+    var expected = List<Layer>()
+    for at, step in steps {
+      if not model.is_buried(steps, at, page) { expected.push(step) }
+    }
+
+    expect without_buried(steps, page) == expected
+  }
+}
+
+test "art that its own mask cuts off needn't be covered" {
+  (lid, page) = steps_of("page 9 9 {new_arm}")
+  for (width, count) in [(4, 1), (5, 2)] {
+    masked = parse.episode("page 9 9 patch 0 0 9 9 #ff0000 mask \{ patch 2 2 {width} 4 #000000 }")
+    expect without_buried(masked.layers + lid, page).size == count
+  }
+}
+
 test "the crowded scenes often have a buried draw that isn't empty" {
   scenes = List.filled_by(100, seed => steps_of(crowded_source(u64(seed))))
   with_buried = scenes.count(((steps, page)) => {

@@ -40,7 +40,9 @@ pub fn bake(art: Art, region: Area) -> Plate {
 }
 
 // What the art shows with no lettering at all.
-spec fn bare_shade(art: Art, probe: Probe) -> Shade { art.shade(Probe { ..probe, inks: Map() }) }
+pub spec fn bare_shade(art: Art, probe: Probe) -> Shade {
+  art.shade(Probe { ..probe, inks: Map() })
+}
 
 spec fn is_right(tile: Tile, art: Art, region: Area) -> Bool {
   every probe: Probe {

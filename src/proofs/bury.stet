@@ -10,6 +10,10 @@ spec fn is_exposed_in(pieces: [Piece], step: Int, region: Area) -> Bool {
   any point: Point { region.has(point) and is_exposed_at(pieces, step, point) }
 }
 
+spec fn is_under(lids: [Piece], point: Point) -> Bool {
+  any lid in lids { lid.area.has(point) }
+}
+
 spec fn piece_for(tile: Tile, step: Layer, at: Size) -> Piece {
   Piece { area: tile.area, step: at, hides: step.blend == :cover and tile.color.is_opaque() }
 }
@@ -45,7 +49,7 @@ proof fn pieces_tell_what_is_buried(pieces: [Piece], steps: [Layer], at: Int, pa
   require are_pieces_of(pieces, steps), every step in steps { is_baked(step.art, page) }
   require 0 <= at < steps.size
   claim if steps[at].art is :plate(_) {
-    is_exposed_in(pieces, at, page) == not is_buried_draw(steps, at, page)
+    is_exposed_in(pieces, at, page) == not is_buried_art(steps, at, page)
   }
 
   if steps[at].art is :plate(_) {

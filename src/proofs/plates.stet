@@ -10,7 +10,7 @@ proof fn tiled_is_a_tile(tiles: [Tile], probe: Probe) {
   }
 }
 
-proof fn fixed_art_ignores_inks(art: Art) {
+pub proof fn fixed_art_ignores_inks(art: Art) {
   require art.is_without_lettering()
   claim every probe: Probe { art.shade(probe) == bare_shade(art, probe) } by {
     other_inks_are_ignored(art, probe, Map())
