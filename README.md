@@ -140,8 +140,16 @@ NUMBERs as in `rgba(1/9 0 1/3 1)`.
    lettering that crosses a panel's edge then needs the mask, so a panel with many stays closed.
 2. Each layer sinks past those that it doesn't overlap, or that multiply when it does too, so that
    fixed layers come together in runs (src/merge.stet).
-3. Each run is baked into a plate of rectangles (src/plates.stet).
+3. Each run is baked into a plate of rectangles (src/plates.stet), unless it's too *intricate*.
 4. Each step that's *buried* is left out, unless it has lettering (src/bury.stet).
+
+Art is too intricate if its plate would have **over 10,000 tiles, and over 16 for each patch in it**.
+That happens where many lines cross, since each crossing needs a tile. Such a run is split in two,
+between its tall layers and its wide ones, and each part is flattened in the same way
+(src/split.stet). So a crosshatch becomes two plates, one for each direction, and it takes more if
+the directions take turns. A group or a mask that's too intricate stays, with its own plates. Each
+tile of a plate that the episode draws counts as a patch, and one such plate is never split. If
+splitting would leave more layers than the episode has, no group is opened.
 
 A step is buried if every pixel of the page that it could paint lies under a fully opaque tile of a
 later `draw` that covers, with no opacity or mask. Several tiles and several draws may share the

@@ -123,15 +123,21 @@ pub fn Art.is_fixed(self) -> Bool {
   }
 }
 
-// Counts the layers inside the art, at any depth, including those in masks.
+// Counts the layers inside the art, at any depth, including those in masks. They're counted as
+// they're written, where a layer has room for one opacity and then one mask, which is a group.
 pub fn Art.layer_count(self) -> Int {
   match self {
     :plate(_) | :lettering(_) => 0
-    :group(layers) => layers.sum(layer => 1 + layer.art.layer_count())
-    :faded(art, _) => art.layer_count()
-    :masked(art, mask) => art.layer_count() + mask.layer_count()
+    :group(layers) => layer_count(layers)
+    :faded(art, _) => art.layer_count() + if art is :faded(_, _) | :masked(_, _) { 1 } else { 0 }
+    :masked(art, mask) => {
+      inside = art.layer_count() + if art is :masked(_, _) { 1 } else { 0 }
+      inside + mask.layer_count() + if mask is :group(_) { 0 } else { 1 }
+    }
   }
 }
+
+pub fn layer_count(layers: [Layer]) -> Int { layers.sum(layer => 1 + layer.art.layer_count()) }
 
 // Lists each use of a lettering, including those in masks.
 pub fn Art.letterings(self) -> List<Lettering> {

@@ -1,5 +1,6 @@
 import ./model
 import ./parse
+import ./readback
 import ./write
 
 // The steps on one line, with each plate shown as the names of the patches in it.
@@ -273,4 +274,82 @@ test "the steps are nested no deeper than the episode, apart from a plate's own 
 ) {
   source = model.scene(seed).source()
   expect nesting(write.episode(flatten(parse.episode(source)))) <= max(nesting(source), 1)
+}
+
+// Allows so few tiles that much of a small scene is too intricate for one plate.
+fn tight(tiles: Size) -> Allowance { Allowance { in_all: tiles, per_patch: 0 } }
+
+fn tight_steps(tiles: Size, layers: Str) -> Text {
+  outline(flatten(parse.episode("page 100 100 {layers}"), tight(tiles)).layers)
+}
+
+const down = `patch "down" 10 0 1 100 #00000020 patch "down" 20 0 1 100 #00000020`
+const across = `patch "across" 0 10 100 1 #00000020 patch "across" 0 20 100 1 #00000020`
+
+test "a run that's too intricate is split between its tall layers and its wide ones" {
+  expect tight_steps(25, "{paper} {down} {across}") == "[paper down across]"
+  expect tight_steps(24, "{paper} {down} {across}") == "[paper down] [across]"
+  expect tight_steps(9, "{paper} {grouped("opacity 1/2", "{across} {down}")}")
+    == "[paper] ([across] [down])@1/2"
+  expect tight_steps(9, "{paper} {grouped("multiply", "{down} {across}")}")
+    == "[paper] ([down] [across])*"
+}
+
+test "shading that's split from the art below it still multiplies" {
+  shading = across.replace("#00000020", "#808080 multiply")
+  expect tight_steps(9, "{paper} {down} {shading}") == "[paper down] [across]*"
+}
+
+test "a crosshatch that's painted over is left out" {
+  expect tight_steps(9, "{grouped("opacity 1/2", "{down} {across}")} {hello} {paper}")
+    == "HELLO [paper]"
+}
+
+test "a panel stays closed if splitting its art would leave more layers than there were" {
+  bang = `lettering "BANG" 30 30 20 20 `
+  source = panel("#000000", "{paper} patch \"cup\" 5 5 5 5 #0000ff {bang.repeat(2)}")
+  expect tight_steps(5, source) == "[paper cup] BANG&[edge] BANG&[edge]"
+  expect tight_steps(4, source) == "([paper] [cup] BANG BANG)&[edge]"
+}
+
+// Dots in a row have a tile each, and `count` lines each way have 3 * count^2.
+fn plate_count(dots: Int, lines: Int) -> Int {
+  var text = "page 9000 9000"
+  for at in 0..lines { text += " patch {2 * at + 1} 0 1 {2 * lines} #00000020" }
+  for at in 0..lines { text += " patch 0 {2 * at + 1} {2 * lines} 1 #00000020" }
+  for at in 0..dots { text += " patch {2 * at} 8000 1 1 #000000" }
+  flatten(parse.episode(text)).layers.size
+}
+
+test "a plate may have 10,000 tiles, or 16 for each patch if that's more" {
+  // These have 9,747 and 10,092 tiles.
+  expect plate_count(dots: 0, lines: 57) == 1
+  expect plate_count(dots: 0, lines: 58) == 2
+
+  // These have 10,800 and one for each dot, which is 16 a patch at 592 dots.
+  expect plate_count(dots: 592, lines: 60) == 1
+  expect plate_count(dots: 591, lines: 60) == 2
+}
+
+test "it's a plate's tiles that count, and not the pieces that they're joined from" {
+  frames = List.filled_by(20, at => "patch {at} {at} {50 - 2 * at} {50 - 2 * at} #0000{at.hex(2)}")
+  expect tight_steps(100, frames.join(" ")) == "[]"
+}
+
+test "however art is split, it has the model's pixels and lettering, and gains no layers" (
+  seed: u64,
+  tiles: u8,
+) {
+  for scene in [model.scene(seed), model.panel_scene(seed), model.repainted_scene(seed)] {
+    episode = parse.episode(scene.source())
+    steps = flatten(episode, tight(tiles % 8))
+    text = write.episode(steps)
+    flat = parse.episode(text)
+    model.expect_same_picture(scene, flat)
+    model.expect_same_lettering(scene, flat)
+    expect readback.episodes_match(flat, steps)
+    expect layer_count(steps.layers) == layer_count(flat.layers) <= layer_count(episode.layers)
+    expect nesting(text) <= max(nesting(scene.source()), 1)
+    expect_nothing_buried(:group(steps.layers), steps.page)
+  }
 }

@@ -315,6 +315,15 @@ test "a step is buried among its own group's steps" with scenarios {
   })
 }
 
+test "a small screentone and a small haze each become a plate" with scenarios {
+  with_tool(() => {
+    dots = List.filled_by(8, at => "patch {at % 4 * 2} {at / 4 * 2} 1 1 #000000").join(" ")
+    haze = List.filled_by(4, at => "patch \"haze\" {at} 0 {8 - 2 * at} 4 #ffffff01").join(" ")
+    expect flattening("{card} group \"tone\" multiply \{ {dots} } lettering \"쿵\" 1 1 6 2 {haze}")
+      == report(15, 3)
+  })
+}
+
 fn not_made_by_flatten(name: Str) -> CommandResult {
   refusal("{name} wasn't made by flatten, so choose another name or delete it first")
 }

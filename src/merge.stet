@@ -56,27 +56,57 @@ pub fn can_join(edit run: Stack, next: Layer, blend: Blend) -> Bool {
   blend == :cover and lies_on_solid(next.art, edit run)
 }
 
+// What a stack is drawn on: a clear sheet, or layers that are already there.
+pub type Ground = sheet | layers
+
+pub spec fn Ground.allows(self, backdrop: Shade) -> Bool {
+  self == :layers or backdrop == Shade.clear()
+}
+
+// If the step is a run, its layers can be drawn in its place.
+pub spec fn can_unpack(step: Layer) -> Bool {
+  if step.art is :group(run) and step.art.is_without_lettering() {
+    act_as_one(run, step.blend)
+  } else {
+    true
+  }
+}
+
 // Each layer goes in the earliest run that it can reach. So lettering sinks too, which lets the
 // fixed layers that are left above it share a plate.
-pub fn merged(take layers: List<Layer>) -> List<Layer> {
+pub fn merged(take layers: List<Layer>, ground: Ground = :sheet) -> List<Layer> {
   claim every probe: Probe {
-    painted(result, probe, Shade.clear()) == painted(old layers, probe, Shade.clear())
+    every backdrop: Shade {
+      if ground.allows(backdrop) {
+        painted(result, probe, backdrop) == painted(old layers, probe, backdrop)
+      }
+    }
   }
 
   claim same_lettering(:group(result), :group(old layers))
+  claim every at, step in result { (at == 0 and ground == :sheet) or can_unpack(step) }
 
   // Only layers that may trade places have done so.
   claim keeps_order(unpacked(result), old layers)
 
   var unchecked = List.filled_by(layers.size, at => Int(at))
-  Split { run: base, rest: above } = take gather(layers, :base, edit unchecked)
+  Split { run: base, rest: above } = take match ground {
+    :sheet => gather(layers, :base, edit unchecked)
+    :layers => Split { run: [], rest: layers }
+  }
+
   var steps = List<Layer>(), rest = above
   if not base.is_empty() { steps.push(Layer { art: :group(base), blend: :cover }) }
   while rest.first() is some(lowest) {
     invariant keeps_order(unpacked(steps) + rest, old layers)
+    invariant every at, step in steps { (at == 0 and ground == :sheet) or can_unpack(step) }
     invariant every probe: Probe {
-      painted(rest, probe, painted(steps, probe, Shade.clear()))
-        == painted(old layers, probe, Shade.clear())
+      every backdrop: Shade {
+        if ground.allows(backdrop) {
+          painted(rest, probe, painted(steps, probe, backdrop))
+            == painted(old layers, probe, backdrop)
+        }
+      }
     }
 
     invariant every lettering: Lettering {

@@ -3,6 +3,7 @@ part proofs/plates
 
 import ./area { Area, Point }
 import ./art { Art, Plate, Probe, Tile, other_inks_are_ignored, tiled }
+import ./color { Color }
 import ./regions
 import ./shade { Shade }
 
@@ -21,13 +22,28 @@ pub spec fn is_tidy(tiles: [Tile], region: Area) -> Bool {
 
 // The plate is cropped to the region.
 pub fn bake(art: Art, region: Area) -> Plate {
-  // Lettering is never baked.
   proved require art.is_without_lettering()
   claim regions.agree_in(:plate(result), art, region)
   claim is_tidy(result.tiles, region)
 
+  bake_within(art, region, Int.max_value()) else panic("no list is that long")
+}
+
+// Returns none if the plate, or some part of it, would have more than `max_tiles`.
+pub fn bake_within(art: Art, region: Area, max_tiles: Int) -> Plate? {
+  // Lettering is never baked.
+  proved require art.is_without_lettering()
+  claim if result is some(plate) {
+    regions.agree_in(:plate(plate), art, region)
+      and is_tidy(plate.tiles, region)
+      and plate.tiles.size <= max_tiles
+  }
+
   proof fixed_art_ignores_inks(art)
-  tiles = joined(tiles_for(art, region))
+  var palette = Palette {}
+  pieces = try pieces_of(art, region, max_tiles, edit palette)
+  tiles = joined(take pieces.tiles)
+  if tiles.size > max_tiles { return none }
   prove every probe: Probe {
     if region.has(probe.point) { tiled(tiles, probe) == art.shade(probe) }
   } by {
@@ -67,18 +83,43 @@ spec fn are_right(tiles: [Tile], art: Art, region: Area) -> Bool {
   }
 }
 
-fn tiles_for(art: Art, region: Area) -> List<Tile> {
-  claim are_right(result, art, region)
+// A color takes far more memory than the rest of a tile, and a texture has only a few.
+type Palette { colors: Map<Frozen<Color>, Frozen<Color>> = Map() }
+  claim every color, same in @colors { same == color }
 
-  part = regions.within(art, region) else return []
+fn Palette.shared(edit self, take color: Color) -> Frozen<Color> {
+  claim result.value == old color
+
+  frozen = Frozen.of(color)
+  @colors.get_or_insert(frozen, frozen)
+}
+
+// Tiles that haven't been joined yet, and a number that joining would bring them down to, or below.
+type Pieces { tiles: List<Tile> = [], joined_size: Int = 0 }
+
+// This gives up early, since a crosshatch's tiles wouldn't fit in memory.
+fn pieces_of(art: Art, region: Area, max_tiles: Int, edit palette: Palette) -> Pieces? {
+  claim if result is some(pieces) { are_right(pieces.tiles, art, region) }
+
+  part = regions.within(art, region) else return Pieces {}
   if regions.is_even(part, region) {
     color = part.color_at(region.corner(), Map())
-    if color.is_clear() { return [] }
-    return [Tile { area: region, color: Frozen.of(color.reduced()) }]
+    if color.is_clear() { return Pieces {} }
+    return Pieces {
+      tiles: [Tile { area: region, color: palette.shared(color.reduced()) }],
+      joined_size: 1,
+    }
   }
 
   (near, far) = regions.halves(part, region)
-  tiles_for(part, near) + tiles_for(part, far)
+  first = try pieces_of(part, near, max_tiles, edit palette)
+  second = try pieces_of(part, far, max_tiles, edit palette)
+  var joined_size = first.joined_size + second.joined_size
+  tiles = take first.tiles + take second.tiles
+
+  // Some art, like nested frames, is cut into far more pieces than it has tiles in the end.
+  if joined_size > max_tiles { joined_size = joined(copy tiles).size }
+  if joined_size > max_tiles { none } else { Pieces { tiles, joined_size } }
 }
 
 spec fn can_replace(tiles: [Tile], pieces: [Tile]) -> Bool {

@@ -228,9 +228,7 @@ pub fn halves(art: Art, region: Area) -> (Area, Area) {
     region.has(point) == (result.0.has(point) or result.1.has(point))
   }
 
-  var areas = List<Area>()
-  add_outlines(art, edit areas)
-  halves_along(areas, region)
+  halves_along(outlines(art), region)
 }
 
 // Cuts the region in two, along an edge of one of the areas. Some edge has to be inside it.
@@ -247,6 +245,13 @@ pub fn halves_along(areas: [Area], region: Area) -> (Area, Area) {
 
   y = row else panic("art that isn't even has an edge inside the region")
   (Area { ..region, bottom: y.at }, Area { ..region, top: y.at })
+}
+
+// Lists the area of each tile and each lettering, including those in masks.
+pub fn outlines(art: Art) -> List<Area> {
+  var areas = List<Area>()
+  add_outlines(art, edit areas)
+  areas
 }
 
 fn add_outlines(art: Art, edit areas: List<Area>) {

@@ -37,8 +37,10 @@ proof fn layer_passes(layer: Layer, others: [Layer], probe: Probe, backdrop: Sha
 
 pub proof fn stacks_add(lower: [Layer], upper: [Layer]) {
   claim every probe: Probe {
-    painted(lower + upper, probe, Shade.clear())
-      == painted(upper, probe, painted(lower, probe, Shade.clear()))
+    every backdrop: Shade {
+      painted(lower + upper, probe, backdrop)
+        == painted(upper, probe, painted(lower, probe, backdrop))
+    }
   }
 
   if not upper.is_empty() { stacks_add(lower, upper[..upper.size - 1]) }
