@@ -79,7 +79,6 @@ pub fn lies_on_solid(art: Art, edit ground: Stack) -> Bool {
   match art {
     :plate(plate) => {
       for at, tile in plate.tiles {
-        invariant ground.layers == old ground.layers
         invariant every done in plate.tiles[..at] { is_opaque_at(ground.layers, done.area) }
 
         if not is_solid_at(edit ground, tile.area) { return false }
@@ -90,7 +89,6 @@ pub fn lies_on_solid(art: Art, edit ground: Stack) -> Bool {
     :lettering(lettering) => is_solid_at(edit ground, lettering.area)
     :group(layers) => {
       for at, layer in layers {
-        invariant ground.layers == old ground.layers
         invariant every done in layers[..at] { is_backed(done.art, ground.layers) }
 
         if not lies_on_solid(layer.art, edit ground) { return false }

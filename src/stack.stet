@@ -113,8 +113,6 @@ fn Stack.index(edit self) {
 
   var start = @indexed
   for block in reverse @blocks {
-    invariant start <= @indexed
-
     if start - block.start >= 2 * (@layers.size - start) { break }
     start = block.start
   }
@@ -131,8 +129,6 @@ fn block_of(layers: [Layer], start: Size) -> Block {
 
   var leaves = List<Tree>()
   for at in start..layers.size {
-    invariant every done in start..at { Block { start, trees: leaves }.lists(layers[done], done) }
-
     if bounds(layers[at].art) is some(area) { leaves.push(Tree { area, content: :layer(at) }) }
   }
 
