@@ -163,13 +163,28 @@ gaps. These stay:
 
 Nothing is merged again afterward, so flattening the output may save a few more layers.
 
-The time depends on the layers, and not on the size of the page. 12,000 layers take about 2 seconds.
-116,000 take 20 seconds in panels, and over a minute if they spill into each other all the way down.
-Two things cost more than the size of the file suggests:
+The time depends on the layers, and not on the size of the page. These are for `flatten`, with its
+comparison, on a page 800 wide:
+
+| Episode | Time | Memory | Saved |
+|-|-|-|-|
+| 12,000 layers in panels | 1 s | 30 MB | 2 MB |
+| 116,000 layers, in panels or spilling into each other | 10 s | 350 MB | 20 MB |
+| A screentone of 400,000 dots, multiplied or not | 6 s | 570 MB | 22 MB |
+| 256 faint washes over 5,000 patches and 220 letterings | 6 s | 20 MB | 1 MB |
+| A crosshatch 96,000 tall, with lines every 8 pixels | 7 s | 60 MB | 0.4 MB |
+| The same, with lines every 5 pixels | 14 s | 70 MB | 0.6 MB |
+
+`compare` of that haze's two versions takes as long as flattening it. The flattened crosshatch renders
+in 6 seconds and 13 MB, like the layered one. Some things cost more than the size of the file suggests:
 - Each `draw` costs as much as its plate's tiles. 1,000 draws of 1,000 tiles take 300 MB.
-- Comparing is slow where many letterings lie on top of each other. 200 that all overlap, each with
-  its own edges, take 10 seconds. Buried ones count too, unless a single tile hides them: 3,000 in
-  one pile, under a plate with 6,000 patches, take 7 seconds.
+- Comparing looks at each place where lines cross, and takes twice as long if they're in a faded group.
+- Washes are only blended ahead with neighbors of the same blend. 100 that take turns to cover and to
+  multiply take 15 seconds over those 5,000 patches.
+- Comparing is slow where many letterings lie on top of each other, if the two files don't have the
+  same steps there. 200 that all overlap, each with its own edges, then take 25 seconds. Buried ones
+  count too, unless a single tile hides them: 3,000 in one pile, under a plate with 6,000 patches,
+  take 3 seconds.
 
 ## What's proved, and what isn't
 
@@ -184,7 +199,7 @@ Proved of flattening, for every episode:
   multiply. Of opening groups, it's only proved that the picture and the lettering are kept.
 - Only art with no lettering is baked. Each lettering is still there afterward, with its name and
   its area, as many times as it was used.
-- The search for buried steps leaves out each buried `draw` that has no opacity or mask, and keeps
+- The search for buried steps leaves out each buried step that has no lettering, and keeps
   all the other steps, in order. So a step that can show is always kept. That the page and every
   group get this search is only tested.
 
@@ -193,7 +208,8 @@ Proved of comparing, for any two episodes:
   four trials: with all of the lettering blank, solid, translucent or speckled.
 - They're never called identical if a lettering that both have is in different areas.
 - A pixel that's found to differ is on the page, and does differ in that trial. A lettering that's
-  found to have moved has done so, is the first such by name, and is only reported if no pixel differs.
+  found to have moved has done so, is the first such by name, and is only reported if no pixel
+  differs in any trial.
 - Each lettering gets a made-up image for each trial. A blank one is clear all over, a solid one is
   opaque all over, and a translucent one has no clear or opaque pixel.
 - What `compare` prints, and its exit code, come from comparing the two files that it was given.
@@ -236,9 +252,11 @@ Only tested:
 - That the text is read correctly, and that what's written passes the check above. Generated
   episodes use each part of the language, and their pixels and lettering are compared with a plain
   model's. A lettering that the parser dropped from the episode would only be noticed here.
-- That a run finishes in time, with no panic, on long, deep and huge episodes.
-- That layers which could merge do, and that the result never has more layers than the episode. It
-  isn't always the shortest possible.
+- That a run finishes in time, with no panic, on long, deep and huge episodes, and on screentones,
+  hazes and crosshatches.
+- That art is split just when it's too intricate, and into few plates.
+- That layers which could merge do, and that the result never has more layers than the episode,
+  however its art is split. It isn't always the shortest possible.
 - That no buried step without lettering is left, on the page or in any group that remains. A plain
   model looks for them, pixel by pixel.
 - That the plates which are written are just those that are drawn, numbered with no gaps.

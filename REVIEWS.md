@@ -1,5 +1,7 @@
 # Reviews
 
+Bugs 1 to 4 below have since been fixed, and so has the point about decomposed file names.
+
 ## 2027-01-09, at 9888dac
 
 ### Bugs, worst first

@@ -46,6 +46,7 @@ fn layers_match(first: [Layer], second: [Layer]) -> Bool {
   true
 }
 
+// Returns true if they have the same steps, and so the same pixels with any lettering.
 pub fn arts_match(first: Art, second: Art) -> Bool {
   claim if result { are_alike(first, second) }
 
