@@ -33,7 +33,7 @@ None.
 - Art may reach off the page, and plates are cropped to it. A plate with nothing to show isn't drawn,
   unless it masks lettering or is masked by it.
 - Buried steps are looked for after merging, so a patch that's painted over stays if it shares a
-  plate with one that shows. The steps of a mask that has lettering are treated like a group's.
+  plate with one that shows. The steps of a mask that remains are treated like a group's.
 - Whether art is too intricate goes by all of its patches, including those in masks and those that
   are hidden or off the page. It's also too intricate if one part of its plate is over the limit.
 - Plates with the same tiles and the same patch names are written once, and share a name.
