@@ -751,3 +751,66 @@ test "of two runs that render to the same OUT at once, one has it all" with scen
     check_concurrent("render ep.comic en out --slice 4", "render ink.comic en out", busy: ["busy"])
   })
 }
+
+test "a color that hex can't spell is reported in fractions" with scenarios {
+  with_tool(() => {
+    expect comparing(
+      "page 2 1\npatch 0 0 2 1 #555555\npatch 1 0 1 1 #555555 multiply\n",
+      "page 2 1\npatch 0 0 1 1 #555555\npatch 1 0 1 1 #1c1c1c\n",
+    ) == different("pixel 1 0 with blank lettering is rgba(1/9 1/9 1/9 1) against #1c1c1c")
+  })
+}
+
+test "the page's size comes before a move that shows" with scenarios {
+  with_tool(() => {
+    expect comparing("page 8 4\nlettering \"쿵\" 0 0 4 4\n", "page 8 5\nlettering \"쿵\" 0 1 4 4\n")
+      == different("the pages aren't the same size")
+  })
+}
+
+test "a lettering's name can't be used with two areas" with scenarios {
+  with_tool(() => {
+    expect flattening("""
+      page 8 4
+      lettering "bang" 0 0 4 4
+      lettering "bang" 1 1 4 4 opacity 1/2
+      """)
+      == refusal("ep.comic:3:11: this lettering was already declared with another area")
+  })
+}
+
+test "shading sinks past lettering that multiplies, but a wall stays over a sign" with scenarios {
+  with_tool(() => {
+    expect flattening("""
+      {paper}
+      lettering "간판" 0 0 4 2
+      patch "wall" 0 0 4 2 #7a8499
+      lettering "쿵" 6 0 6 4 multiply
+      patch "dusk" 6 0 6 6 #ffd9b3 multiply
+      """)
+      == report(5, 4, 2)
+  })
+}
+
+// With `count` lines each way, one plate would have 3 * count^2 tiles.
+fn crosshatch(count: Int) -> Text {
+  down = List.filled_by(count, at => "patch {2 * at + 1} 0 1 {2 * count} #00000020\n")
+  across = List.filled_by(count, at => "patch 0 {2 * at + 1} {2 * count} 1 #00000020\n")
+  "page 120 120\n" + (down + across).join("")
+}
+
+test "a crosshatch of 9,747 tiles is one plate" with scenarios {
+  with_tool(() => {
+    unit = "with 0 for lettering"
+    expect flattening(crosshatch(57))
+      == CommandResult { stdout: "before: 114 layers, {unit}\nafter: 1 layer, {unit}\n{identical}" }
+  })
+}
+
+test "a crosshatch of 10,092 tiles is two plates, which render" with scenarios {
+  with_tool(() => {
+    expect flattening(crosshatch(58)) == report(116, 2, 0)
+    expect run_command("render ep.flat . out --slice 100")
+      == printed(["001.png 120x100 ce05c359", "002.png 120x20 1867dc29"])
+  })
+}
