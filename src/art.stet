@@ -110,6 +110,14 @@ pub spec fn Art.is_without_lettering(self) -> Bool {
   every lettering: Lettering { @uses_of(lettering) == 0 }
 }
 
+// Returns what the layers paint on a clear sheet. A lone layer needs no group for that, and its
+// blend is dropped, since no blend makes a difference with nothing below it.
+pub fn Art.of_sheet(take layers: List<Layer>) -> Art {
+  claim same_picture(result, :group(old layers)) and same_lettering(result, :group(old layers))
+
+  if layers.size == 1 { layers.remove(0).art } else { :group(layers) }
+}
+
 // Returns true if the art is the same in every language.
 pub fn Art.is_fixed(self) -> Bool {
   claim result == @is_without_lettering()

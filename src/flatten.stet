@@ -1,13 +1,12 @@
-// Turns an episode into plates, and the steps that remain for each language.
+// Turns an episode into plates, and the steps that remain for each language, by README.md's four
+// stages. The first is done once, for the whole episode. The other three are done for each *sheet*,
+// which is the page, or a group or a mask that remains.
 import ./area { Area }
-import ./art {
-  Art, Episode, Layer, Lettering, Probe, layer_count, painted, same_lettering, uses_in,
-}
+import ./art { Art, Episode, Layer, layer_count, same_lettering }
+import ./bake
 import ./bury
-import ./merge { Ground }
-import ./plates
+import ./merge
 import ./regions { agree_in }
-import ./shade { Shade }
 import ./split { Allowance }
 import ./ungroup { ungrouped }
 
@@ -19,108 +18,53 @@ pub fn flatten(episode: Episode, allowance: Allowance = Allowance {}) -> Episode
   // Each lettering is still a step of its own, with its name and its area, as often as it was.
   claim same_lettering(:group(result.layers), :group(episode.layers))
 
-  var steps = steps_for(ungrouped(episode.layers), episode.page, allowance)
+  // 1. Groups are opened.
+  var steps = flattened_sheet(ungrouped(episode.layers), episode.page, allowance)
 
   // Opening a group counts on each of its runs becoming one plate, so it may not pay if they don't.
   if layer_count(steps) > layer_count(episode.layers) {
-    steps = steps_for(episode.layers, episode.page, allowance)
+    steps = flattened_sheet(episode.layers, episode.page, allowance)
   }
 
   Episode { page: episode.page, layers: steps }
 }
 
-fn steps_for(layers: [Layer], region: Area, allowance: Allowance) -> List<Layer> {
-  claim stand_in_for(result, layers, :sheet, region)
+fn flattened_sheet(take layers: List<Layer>, page: Area, allowance: Allowance) -> List<Layer> {
+  claim bake.can_stand_for(result, old layers, :sheet, page)
 
-  bury.without_buried(baked_stack(layers, :sheet, region, allowance), region)
-}
+  // 2. Layers sink, so that the fixed ones come together in runs.
+  runs = merge.merged(layers, :sheet)
 
-// On this ground, the steps paint what the layers do, and they have the same lettering.
-spec fn stand_in_for(steps: [Layer], layers: [Layer], ground: Ground, region: Area) -> Bool {
-  (every step in steps { bury.is_baked(step.art, region) })
-    and (every lettering: Lettering { uses_in(steps, lettering) == uses_in(layers, lettering) })
-    and every probe: Probe {
-      every backdrop: Shade {
-        if region.has(probe.point) and ground.allows(backdrop) {
-          painted(steps, probe, backdrop) == painted(layers, probe, backdrop)
-        }
-      }
-    }
-}
-
-fn baked_stack(layers: [Layer], ground: Ground, region: Area, allowance: Allowance) -> List<Layer> {
-  claim stand_in_for(result, layers, ground, region)
-
-  runs = merge.merged(layers, ground)
+  // 3. Each run is baked. What can't be may have sheets of its own.
+  baked = bake.baked_runs(runs, :sheet, page, allowance)
   var steps = List<Layer>()
-  for at, layer in runs {
-    invariant stand_in_for(steps, runs[..at], ground, region)
+  spec all = baked
+  for at, step in take baked {
+    invariant bake.can_stand_for(steps, all[..at], :sheet, page)
 
-    more = baked_layer(layer, if at == 0 { ground } else { :layers }, region, allowance)
-    proof merge.stacks_add(steps, more)
-    steps.append(more)
+    steps.push(Layer { art: flattened_inside(take step.art, page, allowance), blend: step.blend })
   }
 
-  steps
+  // 4. Buried steps are left out.
+  bury.without_buried(steps, page)
 }
 
-// Returns one step for a layer of a merged stack, or none if it's clear, or several if it's a run
-// that's too intricate for one plate.
-fn baked_layer(layer: Layer, ground: Ground, region: Area, allowance: Allowance) -> List<Layer> {
-  proved require ground == :sheet or merge.can_unpack(layer)
-  claim stand_in_for(result, [layer], ground, region)
+// Flattens the groups and masks of art that's already been baked if it could be.
+fn flattened_inside(take art: Art, page: Area, allowance: Allowance) -> Art {
+  proved require bury.is_baked(art, page)
+  claim agree_in(result, old art, page) and same_lettering(result, old art)
+  claim bury.is_baked(result, page)
 
-  step: Art = match layer.art {
-    :group([only]) => baked(only.art, region, allowance)
-    :group(run) if run.size > 1 and layer.art.is_fixed() => {
-      :plate(
-        plates.bake_within(layer.art, region, allowance.max_tiles(layer.art))
-          else return baked_in_two(run, ground, region, allowance)
-      )
+  match take art {
+    :plate(plate) => :plate(plate)
+    :lettering(lettering) => :lettering(lettering)
+    :group(layers) => Art.of_sheet(flattened_sheet(layers, page, allowance))
+    :faded(inner, opacity) => {
+      :faded(flattened_inside(bake.baked_whole(inner, page, allowance), page, allowance), opacity)
     }
-    else => baked(layer.art, region, allowance)
-  }
-
-  if step is :plate(plate) and plate.tiles.is_empty() { return [] }
-  [Layer { art: step, blend: layer.blend }]
-}
-
-// The upper part is merged again, since its blends may have depended on what's in the lower.
-fn baked_in_two(run: [Layer], ground: Ground, region: Area, allowance: Allowance) -> List<Layer> {
-  require run.size > 1
-  claim stand_in_for(result, run, ground, region)
-
-  size = split.lower_size(run, region)
-  lower = baked_stack(run[..size], ground, region, allowance)
-  upper = baked_stack(run[size..], :layers, region, allowance)
-  proof merge.stacks_add(run[..size], run[size..])
-  proof merge.stacks_add(lower, upper)
-  lower + upper
-}
-
-// Replaces each fixed part of the art with a plate, or if that's too intricate, each part of that.
-fn baked(art: Art, region: Area, allowance: Allowance) -> Art {
-  claim agree_in(result, art, region)
-  claim same_lettering(result, art)
-  claim bury.is_baked(result, region)
-
-  // An empty mask has no layers, and drawing a plate in it would add one.
-  if art is :group([]) { return art }
-  if art is not :plate(_)
-      and art.is_fixed()
-      and plates.bake_within(art, region, allowance.max_tiles(art)) is some(plate) {
-    return :plate(plate)
-  }
-
-  match art {
-    // This has no limit, since splitting one layer would add another.
-    :plate(_) => :plate(plates.bake(art, region))
-    :lettering(_) => art
-    :group(layers) => {
-      steps = steps_for(layers, region, allowance)
-      if steps is [only] { only.art } else { :group(steps) }
-    }
-    :faded(inner, opacity) => :faded(baked(inner, region, allowance), opacity)
-    :masked(inner, mask) => :masked(baked(inner, region, allowance), baked(mask, region, allowance))
+    :masked(inner, mask) => :masked(
+      flattened_inside(bake.baked_whole(inner, page, allowance), page, allowance),
+      flattened_inside(bake.baked_whole(mask, page, allowance), page, allowance),
+    )
   }
 }
