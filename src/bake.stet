@@ -2,7 +2,6 @@
 // Any other layer that can't be a plate is left as it is, for src/flatten.stet to look inside.
 import ./area { Area }
 import ./art { Art, Layer, Lettering, Probe, painted, same_lettering, uses_in }
-import ./bury
 import ./merge { Ground }
 import ./plates
 import ./regions { agree_in }
@@ -11,7 +10,7 @@ import ./split { Allowance }
 
 // On this ground, the steps paint what the layers do, and they have the same lettering.
 pub spec fn can_stand_for(steps: [Layer], layers: [Layer], ground: Ground, page: Area) -> Bool {
-  (every step in steps { bury.is_baked(step.art, page) })
+  plates.are_draws_tidy(steps, page)
     and (every lettering: Lettering { uses_in(steps, lettering) == uses_in(layers, lettering) })
     and every probe: Probe {
       every backdrop: Shade {
@@ -84,7 +83,7 @@ fn split_in_two(run: [Layer], ground: Ground, page: Area, allowance: Allowance) 
 // Returns the art as one plate, or as it is if it has lettering or is too intricate.
 pub fn baked_whole(take art: Art, page: Area, allowance: Allowance) -> Art {
   claim agree_in(result, old art, page) and same_lettering(result, old art)
-  claim bury.is_baked(result, page)
+  claim plates.is_tidy_if_plate(result, page)
   claim result is :plate(_) or result == old art
 
   // An empty mask has no layers, and drawing a plate in it would add one.

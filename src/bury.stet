@@ -1,4 +1,9 @@
-// Leaves out the steps that later ones paint over completely.
+// Leaves out the steps that later ones paint over completely. Only a draw can hide anything, but
+// any step without lettering can be buried. `staying_steps` tells three kinds of step apart:
+// - A step with lettering always stays.
+// - The draws are searched all at once, by `add_showing_draws`. It only needs their tiles' edges.
+// - Other fixed art, such as a faded crosshatch that's too intricate for a plate, has to be painted
+//   to see where it shows. That's rare, so `other_art_shows` makes a search for each such step.
 part proofs/bury
 
 import ./area { Area, Point }
@@ -6,10 +11,6 @@ import ./art { Art, Layer, Lettering, Probe, Tile, painted, tiled, uses_in }
 import ./plates
 import ./regions
 import ./shade { Shade }
-
-pub spec fn is_baked(art: Art, page: Area) -> Bool {
-  if art is :plate(plate) { plates.is_tidy(plate.tiles, page) } else { true }
-}
 
 // The step is a draw that covers, with no opacity or mask, and is fully opaque at this pixel.
 spec fn hides_below(step: Layer, probe: Probe) -> Bool {
@@ -40,7 +41,7 @@ spec fn unburied(steps: [Layer], count: Int, page: Area) -> [Layer] {
 
 // Only fixed art is ever left out, since lettering is never lost, even if it's buried.
 pub fn without_buried(take steps: List<Layer>, page: Area) -> List<Layer> {
-  proved require every step in steps { is_baked(step.art, page) }
+  proved require plates.are_draws_tidy(steps, page)
 
   // Each buried step without lettering is left out, and each that shows at even one pixel is kept.
   claim result == unburied(old steps, (old steps).size, page)
@@ -55,7 +56,7 @@ pub fn without_buried(take steps: List<Layer>, page: Area) -> List<Layer> {
   }
 
   claim every lettering: Lettering { uses_in(result, lettering) == uses_in(old steps, lettering) }
-  claim every step in result { is_baked(step.art, page) }
+  claim plates.are_draws_tidy(result, page)
 
   staying = staying_steps(steps, page)
   var kept = List<Layer>()
@@ -70,37 +71,96 @@ pub fn without_buried(take steps: List<Layer>, page: Area) -> List<Layer> {
 
 // Returns the positions of the steps that have lettering or aren't buried.
 fn staying_steps(steps: [Layer], page: Area) -> Set<Int> {
-  proved require every step in steps { is_baked(step.art, page) }
+  proved require plates.are_draws_tidy(steps, page)
   claim every at in 0..steps.size { result.has(at) == not is_buried_art(steps, at, page) }
 
-  pieces = pieces_of(steps)
-  var exposed = Set<Int>(), staying = Set<Int>()
-  add_exposed(pieces, page, edit exposed)
+  tiles = drawn_tiles(steps)
+  var staying = Set<Int>()
+  add_showing_draws(tiles, page, edit staying)
   for at, step in steps {
-    invariant every done: Int {
-      staying.has(done) == (0 <= done < at and not is_buried_art(steps, done, page))
+    invariant every done in 0..at { staying.has(done) == not is_buried_art(steps, done, page) }
+    invariant every later in at..steps.size {
+      staying.has(later) == draw_shows_in(tiles, later, page)
     }
 
-    proof pieces_tell_what_is_buried(pieces, steps, at, page)
-    stays = if step.art is :plate(_) {
-      exposed.has(at)
-    } else {
-      not step.art.is_fixed() or is_uncovered(steps, at, pieces, page)
-    }
-
-    if stays { staying.add(at) }
+    proof tiles_tell_which_draws_are_buried(tiles, steps, at, page)
+    if step.art is :plate(_) { continue }
+    if not step.art.is_fixed() or other_art_shows(steps, at, tiles, page) { staying.add(at) }
   }
 
   staying
 }
 
-// Fixed art that isn't a plain draw is rare, so each such step gets a search of its own.
-fn is_uncovered(steps: [Layer], at: Size, pieces: [Piece], page: Area) -> Bool {
+// A tile of the draw that's at position `step`, and whether it hides the steps before that.
+data DrawnTile { area: Area, step: Size, hides: Bool }
+
+fn drawn_tiles(steps: [Layer]) -> List<DrawnTile> {
+  claim are_tiles_of(result, steps)
+
+  var tiles = List<DrawnTile>()
+  for at, step in steps {
+    :plate(plate) = step.art else continue
+    for tile in plate.tiles {
+      hides = step.blend == :cover and tile.color.is_opaque()
+      tiles.push(DrawnTile { area: tile.area, step: at, hides })
+    }
+  }
+
+  tiles
+}
+
+// Adds each draw that has a pixel in the region which no later one hides. One search serves all
+// of them, since a search for each would go through the tiles above it again.
+fn add_showing_draws(tiles: [DrawnTile], region: Area, edit showing: Set<Int>) {
+  claim every step: Int {
+    showing.has(step) == ((old showing).has(step) or draw_shows_in(tiles, step, region))
+  }
+
+  left = undecided(tiles, region, showing)
+  if left.all(tile => tile.area.contains(region)) {
+    prove every tile in left { draw_shows_at(left, tile.step, region.corner()) }
+    showing.extend(left.map(tile => tile.step))
+    return
+  }
+
+  (near, far) = regions.halves_along(left.map(tile => tile.area), region)
+  add_showing_draws(left, near, edit showing)
+  add_showing_draws(left, far, edit showing)
+}
+
+// Returns the tiles that may yet show their draw in this region, and those that may hide them.
+// Most draws are soon found to show, and then this ends the search.
+fn undecided(tiles: [DrawnTile], region: Area, showing: Set<Int>) -> List<DrawnTile> {
+  claim every step: Int {
+    every point: Point {
+      if region.has(point) and not showing.has(step) {
+        draw_shows_at(result, step, point) == draw_shows_at(tiles, step, point)
+      }
+    }
+  }
+
+  // None of them is below one that hides the whole region.
+  claim every tile in result {
+    every lid in result {
+      if lid.hides and lid.area.contains(region) { tile.step >= lid.step }
+    }
+  }
+
+  lids = tiles.filter(tile => tile.hides and tile.area.contains(region))
+  floor = lids.map(lid => lid.step).max() else 0
+  near = tiles.filter(tile => tile.step >= floor and tile.area.overlaps(region))
+  doubtful = near.filter(tile => not showing.has(tile.step))
+  lowest = doubtful.map(tile => tile.step).min() else return []
+  near.filter(tile => not showing.has(tile.step) or (tile.hides and tile.step > lowest))
+}
+
+// Returns true if the step, which isn't a draw, paints a pixel that no later draw hides.
+fn other_art_shows(steps: [Layer], at: Size, tiles: [DrawnTile], page: Area) -> Bool {
   proved require at < steps.size and steps[at].art.is_without_lettering()
-  proved require are_pieces_of(pieces, steps) and every step in steps { is_baked(step.art, page) }
+  proved require are_tiles_of(tiles, steps) and plates.are_draws_tidy(steps, page)
   claim result == not is_buried_art(steps, at, page)
 
-  lids = pieces.filter(piece => piece.hides and piece.step > at)
+  lids = tiles.filter(tile => tile.hides and tile.step > at)
   proof plates.fixed_art_ignores_inks(steps[at].art)
   prove every probe: Probe {
     is_under(lids, probe.point)
@@ -111,7 +171,7 @@ fn is_uncovered(steps: [Layer], at: Size, pieces: [Piece], page: Area) -> Bool {
 }
 
 // Returns true if the art paints a pixel of the region that's under none of the lids.
-fn shows_past(art: Art, lids: [Piece], region: Area) -> Bool {
+fn shows_past(art: Art, lids: [DrawnTile], region: Area) -> Bool {
   claim result == any probe: Probe {
     region.has(probe.point)
       and not is_under(lids, probe.point)
@@ -133,67 +193,4 @@ fn shows_past(art: Art, lids: [Piece], region: Area) -> Bool {
   }
 
   shows_past(part, near, one) or shows_past(part, near, other)
-}
-
-// A tile of the draw that's at position `step`, and whether it hides the steps before that.
-data Piece { area: Area, step: Size, hides: Bool }
-
-fn pieces_of(steps: [Layer]) -> List<Piece> {
-  claim are_pieces_of(result, steps)
-
-  var pieces = List<Piece>()
-  for at, step in steps {
-    :plate(plate) = step.art else continue
-    for tile in plate.tiles {
-      hides = step.blend == :cover and tile.color.is_opaque()
-      pieces.push(Piece { area: tile.area, step: at, hides })
-    }
-  }
-
-  pieces
-}
-
-// Adds each step that has a pixel in the region which no later step hides. One search serves all
-// of the steps, since a search for each would go through the tiles above it again.
-fn add_exposed(pieces: [Piece], region: Area, edit exposed: Set<Int>) {
-  claim every step: Int {
-    exposed.has(step) == ((old exposed).has(step) or is_exposed_in(pieces, step, region))
-  }
-
-  left = undecided(pieces, region, exposed)
-  if left.all(piece => piece.area.contains(region)) {
-    prove every piece in left { is_exposed_at(left, piece.step, region.corner()) }
-    exposed.extend(left.map(piece => piece.step))
-    return
-  }
-
-  (near, far) = regions.halves_along(left.map(piece => piece.area), region)
-  add_exposed(left, near, edit exposed)
-  add_exposed(left, far, edit exposed)
-}
-
-// Returns the pieces that may yet expose their step in this region, and those that may hide them.
-// Most steps are soon found to be exposed, and then this ends the search.
-fn undecided(pieces: [Piece], region: Area, exposed: Set<Int>) -> List<Piece> {
-  claim every step: Int {
-    every point: Point {
-      if region.has(point) and not exposed.has(step) {
-        is_exposed_at(result, step, point) == is_exposed_at(pieces, step, point)
-      }
-    }
-  }
-
-  // None of them is below one that hides the whole region.
-  claim every piece in result {
-    every lid in result {
-      if lid.hides and lid.area.contains(region) { piece.step >= lid.step }
-    }
-  }
-
-  lids = pieces.filter(piece => piece.hides and piece.area.contains(region))
-  floor = lids.map(lid => lid.step).max() else 0
-  near = pieces.filter(piece => piece.step >= floor and piece.area.overlaps(region))
-  doubtful = near.filter(piece => not exposed.has(piece.step))
-  lowest = doubtful.map(piece => piece.step).min() else return []
-  near.filter(piece => not exposed.has(piece.step) or (piece.hides and piece.step > lowest))
 }

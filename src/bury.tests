@@ -25,7 +25,7 @@ fn drawn(layers: Str) -> Text {
 const old_arm = `patch "old" 2 2 4 4 #ff0000`
 const new_arm = `patch "new" 2 2 4 4 #0000ff`
 
-test "a draw is buried by an opaque one that comes later, whatever its own blend" {
+test "a step is buried by an opaque draw that comes later, whatever its own blend" {
   expect drawn("{old_arm} {each("", "multiply", "opacity 1/2")} {new_arm}") == "new"
   expect drawn(`patch "dot" 3 3 1 1 #ff0000 ` + old_arm + " " + new_arm) == "new"
   expect drawn(new_arm + ` patch "dot" 3 3 1 1 #ff0000`) == "new dot"
@@ -48,7 +48,7 @@ test "several draws may share the job, but not if they miss one pixel" {
   expect drawn("{old_arm} {frame} {middle} patch 4 4 1 1 #000000") == "top right bottom left a b"
 }
 
-test "only what a draw could paint on the page has to be covered" {
+test "only what a step could paint on the page has to be covered" {
   expect drawn(`patch "old" -5 -5 7 7 #ff0000 patch "new" 0 0 2 2 #0000ff`) == "new"
   ends = "patch 0 0 1 1 #ff0000 patch 8 8 1 1 #ff0000"
   expect drawn("group \"old\" \{ {ends} patch 4 4 1 1 #ff000000 } group \"new\" \{ {ends} }")
@@ -120,7 +120,7 @@ test "art that its own mask cuts off needn't be covered" {
   }
 }
 
-test "the crowded scenes often have a buried draw that isn't empty" {
+test "the crowded scenes often have a buried step that isn't empty" {
   scenes = List.filled_by(100, seed => steps_of(crowded_source(u64(seed))))
   with_buried = scenes.count(((steps, page)) => {
     any at, step in steps {

@@ -6,6 +6,7 @@ import ./art { Art, Episode, Layer, layer_count, same_lettering }
 import ./bake
 import ./bury
 import ./merge
+import ./plates
 import ./regions { agree_in }
 import ./split { Allowance }
 import ./ungroup { ungrouped }
@@ -51,9 +52,9 @@ fn flattened_sheet(take layers: List<Layer>, page: Area, allowance: Allowance) -
 
 // Flattens the groups and masks of art that's already been baked if it could be.
 fn flattened_inside(take art: Art, page: Area, allowance: Allowance) -> Art {
-  proved require bury.is_baked(art, page)
+  proved require plates.is_tidy_if_plate(art, page)
   claim agree_in(result, old art, page) and same_lettering(result, old art)
-  claim bury.is_baked(result, page)
+  claim plates.is_tidy_if_plate(result, page)
 
   match take art {
     :plate(plate) => :plate(plate)

@@ -169,7 +169,7 @@ test "a soft mask, or one with lettering, stays on its whole group" {
 
 const wall = `patch "wall" 0 0 50 50 #808080`
 
-test "a buried draw is left out of any group that remains, however deep it is" {
+test "a buried step is left out of any group that remains, however deep it is" {
   repainted = "{room} {hello} {wall}"
   expect steps(grouped("opacity 1/2", grouped("opacity 1/3", repainted)))
     == "(HELLO [wall])@1/3@1/2"
@@ -250,7 +250,7 @@ fn expect_nothing_buried(art: Art, page: Area) {
   }
 }
 
-test "no buried draw is left, at any depth" (seed: u32) {
+test "no buried step without lettering is left, at any depth" (seed: u32) {
   for round in 0..10 {
     flat = flatten(parse.episode(model.repainted_scene(u64(Int(seed) * 10 + round)).source()))
     expect_nothing_buried(:group(flat.layers), flat.page)

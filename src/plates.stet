@@ -2,7 +2,7 @@
 part proofs/plates
 
 import ./area { Area, Point }
-import ./art { Art, Plate, Probe, Tile, other_inks_are_ignored, tiled }
+import ./art { Art, Layer, Plate, Probe, Tile, other_inks_are_ignored, tiled }
 import ./color { Color }
 import ./regions
 import ./shade { Shade }
@@ -18,6 +18,15 @@ pub spec fn is_tidy(tiles: [Tile], region: Area) -> Bool {
       }
     }
   }
+}
+
+// A plate that was written by hand needn't be tidy, but one that's been baked is.
+pub spec fn is_tidy_if_plate(art: Art, region: Area) -> Bool {
+  if art is :plate(plate) { is_tidy(plate.tiles, region) } else { true }
+}
+
+pub spec fn are_draws_tidy(steps: [Layer], region: Area) -> Bool {
+  every step in steps { is_tidy_if_plate(step.art, region) }
 }
 
 // The plate is cropped to the region.

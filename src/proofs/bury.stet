@@ -1,66 +1,72 @@
-// Why the tiles' edges tell which draws are buried, and why no pixel changes without those.
+// Why the tiles' edges tell which draws show, and why no pixel changes without the buried steps,
+// whether they're draws or other fixed art.
 part of bury
 
-spec fn is_exposed_at(pieces: [Piece], step: Int, point: Point) -> Bool {
-  (any piece in pieces { piece.step == step and piece.area.has(point) })
-    and not any piece in pieces { piece.step > step and piece.hides and piece.area.has(point) }
+spec fn draw_shows_at(tiles: [DrawnTile], step: Int, point: Point) -> Bool {
+  (any tile in tiles { tile.step == step and tile.area.has(point) })
+    and not any tile in tiles { tile.step > step and tile.hides and tile.area.has(point) }
 }
 
-spec fn is_exposed_in(pieces: [Piece], step: Int, region: Area) -> Bool {
-  any point: Point { region.has(point) and is_exposed_at(pieces, step, point) }
+spec fn draw_shows_in(tiles: [DrawnTile], step: Int, region: Area) -> Bool {
+  any point: Point { region.has(point) and draw_shows_at(tiles, step, point) }
 }
 
-spec fn is_under(lids: [Piece], point: Point) -> Bool {
+spec fn is_under(lids: [DrawnTile], point: Point) -> Bool {
   any lid in lids { lid.area.has(point) }
 }
 
-spec fn piece_for(tile: Tile, step: Layer, at: Size) -> Piece {
-  Piece { area: tile.area, step: at, hides: step.blend == :cover and tile.color.is_opaque() }
+spec fn drawn_as(tile: Tile, step: Layer, at: Size) -> DrawnTile {
+  DrawnTile { area: tile.area, step: at, hides: step.blend == :cover and tile.color.is_opaque() }
 }
 
-spec fn are_pieces_of(pieces: [Piece], steps: [Layer]) -> Bool {
-  (every piece in pieces {
-    0 <= piece.step < steps.size
-      and steps[piece.step].art is :plate(plate)
-      and any tile in plate.tiles { piece == piece_for(tile, steps[piece.step], piece.step) }
+spec fn are_tiles_of(tiles: [DrawnTile], steps: [Layer]) -> Bool {
+  (every tile in tiles {
+    0 <= tile.step < steps.size
+      and steps[tile.step].art is :plate(plate)
+      and any own in plate.tiles { tile == drawn_as(own, steps[tile.step], tile.step) }
   })
     and every at in 0..steps.size {
       if steps[at].art is :plate(plate) {
-        every tile in plate.tiles { pieces.has(piece_for(tile, steps[at], at)) }
+        every tile in plate.tiles { tiles.has(drawn_as(tile, steps[at], at)) }
       }
     }
 }
 
-proof fn pieces_tell_what_shows(
-  pieces: [Piece],
+proof fn tiles_tell_which_draws_show(
+  tiles: [DrawnTile],
   steps: [Layer],
   at: Int,
   page: Area,
   probe: Probe,
 ) {
-  require are_pieces_of(pieces, steps), every step in steps { is_baked(step.art, page) }
+  require are_tiles_of(tiles, steps), plates.are_draws_tidy(steps, page)
   require 0 <= at < steps.size
   claim if steps[at].art is :plate(_) {
-    is_exposed_at(pieces, at, probe.point) == shows(steps, at, probe)
+    draw_shows_at(tiles, at, probe.point) == shows(steps, at, probe)
   }
 }
 
-proof fn pieces_tell_what_is_buried(pieces: [Piece], steps: [Layer], at: Int, page: Area) {
-  require are_pieces_of(pieces, steps), every step in steps { is_baked(step.art, page) }
+proof fn tiles_tell_which_draws_are_buried(
+  tiles: [DrawnTile],
+  steps: [Layer],
+  at: Int,
+  page: Area,
+) {
+  require are_tiles_of(tiles, steps), plates.are_draws_tidy(steps, page)
   require 0 <= at < steps.size
   claim if steps[at].art is :plate(_) {
-    is_exposed_in(pieces, at, page) == not is_buried_art(steps, at, page)
+    draw_shows_in(tiles, at, page) == not is_buried_art(steps, at, page)
   }
 
   if steps[at].art is :plate(_) {
     prove every probe: Probe {
-      is_exposed_at(pieces, at, probe.point) == shows(steps, at, probe)
+      draw_shows_at(tiles, at, probe.point) == shows(steps, at, probe)
     } by {
-      pieces_tell_what_shows(pieces, steps, at, page, probe)
+      tiles_tell_which_draws_show(tiles, steps, at, page, probe)
     }
 
     prove every point: Point {
-      is_exposed_at(pieces, at, point)
+      draw_shows_at(tiles, at, point)
         == shows(steps, at, Probe { point, channel: :red, inks: Map() })
     }
   }
