@@ -85,6 +85,24 @@ pub spec fn same_picture(first: Art, second: Art) -> Bool {
   every probe: Probe { first.shade(probe) == second.shade(probe) }
 }
 
+pub spec fn agree_in(first: Art, second: Art, region: Area) -> Bool {
+  every probe: Probe {
+    if region.has(probe.point) { first.shade(probe) == second.shade(probe) }
+  }
+}
+
+pub spec fn is_clear_in(art: Art, region: Area) -> Bool {
+  every probe: Probe {
+    if region.has(probe.point) { art.shade(probe) == Shade.clear() }
+  }
+}
+
+pub spec fn is_opaque_in(art: Art, region: Area) -> Bool {
+  every probe: Probe {
+    if region.has(probe.point) { art.shade(probe).is_opaque() }
+  }
+}
+
 // How many times the art draws this lettering, or uses it in a mask.
 pub spec fn Art.uses_of(self, lettering: Lettering) -> Int {
   claim result >= 0

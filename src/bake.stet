@@ -1,10 +1,9 @@
 // Bakes each run of a merged stack into a plate, and splits a run that's too intricate for one.
 // Any other layer that can't be a plate is left as it is, for src/flatten.stet to look inside.
 import ./area { Area }
-import ./art { Art, Layer, Lettering, Probe, painted, same_lettering, uses_in }
+import ./art { Art, Layer, Lettering, Probe, agree_in, painted, same_lettering, uses_in }
 import ./merge { Ground }
 import ./plates
-import ./regions { agree_in }
 import ./shade { Shade }
 import ./split { Allowance }
 

@@ -7,10 +7,11 @@
 part proofs/bury
 
 import ./area { Area, Point }
-import ./art { Art, Layer, Lettering, Probe, Tile, painted, tiled, uses_in }
+import ./art { Art, Layer, Lettering, Probe, Tile, painted, uses_in }
 import ./plates
 import ./regions
 import ./shade { Shade }
+import ./simplify
 
 // The step is a draw that covers, with no opacity or mask, and is fully opaque at this pixel.
 spec fn hides_below(step: Layer, probe: Probe) -> Bool {
@@ -180,7 +181,7 @@ fn shows_past(art: Art, lids: [DrawnTile], region: Area) -> Bool {
 
   near = lids.filter(lid => lid.area.overlaps(region))
   if near.any(lid => lid.area.contains(region)) { return false }
-  part = regions.within(art, region) else return false
+  part = simplify.trimmed_and_blended(art, region) else return false
   (one, other) = if not near.is_empty() {
     regions.halves_along(near.map(lid => lid.area), region)
   } else if not regions.is_even(part, region) {

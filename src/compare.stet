@@ -13,6 +13,7 @@ import ./color { Channel, Color }
 import ./readback
 import ./regions
 import ./shade { Shade }
+import ./simplify
 
 pub const image_size = 4
 
@@ -138,8 +139,8 @@ fn difference_in(first: Art, second: Art, region: Area, images: Images) -> Diffe
     images.show_the_same(first, second, region)
   }
 
-  first_part = regions.within(first, region) else Art.group([])
-  second_part = regions.within(second, region) else Art.group([])
+  first_part = simplify.trimmed_and_blended(first, region) else Art.group([])
+  second_part = simplify.trimmed_and_blended(second, region) else Art.group([])
   (near, far) = if not regions.is_even(first_part, region) {
     regions.halves(first_part, region)
   } else if not regions.is_even(second_part, region) {

@@ -2,12 +2,11 @@
 // stages. The first is done once, for the whole episode. The other three are done for each *sheet*,
 // which is the page, or a group or a mask that remains.
 import ./area { Area }
-import ./art { Art, Episode, Layer, layer_count, same_lettering }
+import ./art { Art, Episode, Layer, agree_in, layer_count, same_lettering }
 import ./bake
 import ./bury
 import ./merge
 import ./plates
-import ./regions { agree_in }
 import ./split { Allowance }
 import ./ungroup { ungrouped }
 

@@ -5,14 +5,13 @@ import io
 import scan
 import system
 import ./area { Area }
-import ./art { Art, Episode, same_lettering }
+import ./art { Art, Episode, agree_in, same_lettering }
 import ./compare { Difference, Trial }
 import ./flatten
 import ./mark
 import ./parse
 import ./png
 import ./readback
-import ./regions { agree_in }
 import ./render { SliceHeight }
 import ./translation { Entry, Translation }
 import ./write

@@ -1,9 +1,9 @@
 // Finds out where layers lie in relation to each other. Lettering counts as filling its whole
 // declared area, and as opaque nowhere.
 import ./area { Area }
-import ./art { Art, Layer, Probe, painted }
-import ./regions { is_clear_in, is_solid_over }
+import ./art { Art, Layer, Probe, is_clear_in, painted }
 import ./shade { Shade }
+import ./solid { is_solid_over }
 import ./stack { Stack, bounds }
 
 // No pixel ever has something of both.

@@ -2,10 +2,11 @@
 part proofs/plates
 
 import ./area { Area, Point }
-import ./art { Art, Layer, Plate, Probe, Tile, other_inks_are_ignored, tiled }
+import ./art { Art, Layer, Plate, Probe, Tile, agree_in, other_inks_are_ignored, tiled }
 import ./color { Color }
 import ./regions
 import ./shade { Shade }
+import ./simplify
 
 // Each tile is inside the region, isn't clear, and shows in all of its area.
 pub spec fn is_tidy(tiles: [Tile], region: Area) -> Bool {
@@ -32,7 +33,7 @@ pub spec fn are_draws_tidy(steps: [Layer], region: Area) -> Bool {
 // The plate is cropped to the region.
 pub fn bake(art: Art, region: Area) -> Plate {
   proved require art.is_without_lettering()
-  claim regions.agree_in(:plate(result), art, region)
+  claim agree_in(:plate(result), art, region)
   claim is_tidy(result.tiles, region)
 
   bake_within(art, region, Int.max_value()) else panic("no list is that long")
@@ -43,7 +44,7 @@ pub fn bake_within(art: Art, region: Area, max_tiles: Int) -> Plate? {
   // Lettering is never baked.
   proved require art.is_without_lettering()
   claim if result is some(plate) {
-    regions.agree_in(:plate(plate), art, region)
+    agree_in(:plate(plate), art, region)
       and is_tidy(plate.tiles, region)
       and plate.tiles.size <= max_tiles
   }
@@ -110,7 +111,7 @@ type Pieces { tiles: List<Tile> = [], joined_size: Int = 0 }
 fn pieces_of(art: Art, region: Area, max_tiles: Int, edit palette: Palette) -> Pieces? {
   claim if result is some(pieces) { are_right(pieces.tiles, art, region) }
 
-  part = regions.within(art, region) else return Pieces {}
+  part = simplify.trimmed_and_blended(art, region) else return Pieces {}
   if regions.is_even(part, region) {
     color = part.color_at(region.corner(), Map())
     if color.is_clear() { return Pieces {} }

@@ -6,6 +6,7 @@ import ./art { Art, Inks, Lettering, Probe }
 import ./color { Channel, Color }
 import ./image { Image, Pixel }
 import ./regions
+import ./simplify
 import ./translation { Translation }
 
 pub const max_width = 10_000
@@ -102,7 +103,7 @@ fn Canvas.paint(edit self, picture: Art, region: Area, translation: Translation)
     }
   }
 
-  part = regions.within(picture, region) else Art.group([])
+  part = simplify.trimmed_and_blended(picture, region) else Art.group([])
   if not regions.is_even(part, region) {
     (near, far) = regions.halves(part, region)
     @paint(part, near, translation)

@@ -3,8 +3,7 @@
 part proofs/stack
 
 import ./area { Area, Point }
-import ./art { Art, Layer, Probe }
-import ./regions { is_clear_in }
+import ./art { Art, Layer, Probe, is_clear_in }
 import ./shade { Shade }
 
 // The first `indexed` layers are in the blocks, and each block is at most half the size of the one
