@@ -2,9 +2,10 @@
 part proofs/merge
 
 import ./art { Layer, Lettering, Probe, painted, same_lettering, uses_in }
+import ./measure { bounds }
 import ./overlap { are_apart, lies_on_solid, never_meet }
 import ./shade { Blend, Shade }
-import ./stack { Stack, bounds }
+import ./stack { Stack }
 
 // Two layers may trade places only if their blending allows it, or they don't overlap.
 spec fn may_trade(lower: Layer, upper: Layer) -> Bool {

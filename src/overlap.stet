@@ -2,9 +2,10 @@
 // declared area, and as opaque nowhere.
 import ./area { Area }
 import ./art { Art, Layer, Probe, is_clear_in, painted }
+import ./measure { bounds }
 import ./shade { Shade }
 import ./solid { is_solid_over }
-import ./stack { Stack, bounds }
+import ./stack { Stack }
 
 // No pixel ever has something of both.
 pub spec fn never_meet(first: Art, second: Art) -> Bool {

@@ -2,6 +2,7 @@
 // apart from its lettering, so the work on an episode depends on its layers and not on its pixels.
 import ./area { Area, Point }
 import ./art { Art, Probe }
+import ./measure { outlines }
 
 // Any two pixels of the region that have the same lettering have the same color.
 pub spec fn is_uniform(art: Art, region: Area) -> Bool {
@@ -49,26 +50,6 @@ pub fn halves_along(areas: [Area], region: Area) -> (Area, Area) {
 
   y = row else panic("art that isn't even has an edge inside the region")
   (Area { ..region, bottom: y.at }, Area { ..region, top: y.at })
-}
-
-// Lists the area of each tile and each lettering, including those in masks.
-pub fn outlines(art: Art) -> List<Area> {
-  var areas = List<Area>()
-  add_outlines(art, edit areas)
-  areas
-}
-
-fn add_outlines(art: Art, edit areas: List<Area>) {
-  match art {
-    :plate(plate) => for tile in plate.tiles { areas.push(tile.area) }
-    :lettering(lettering) => areas.push(lettering.area)
-    :group(layers) => for layer in layers { add_outlines(layer.art, edit areas) }
-    :faded(inner, _) => add_outlines(inner, edit areas)
-    :masked(inner, mask) => {
-      add_outlines(inner, edit areas)
-      add_outlines(mask, edit areas)
-    }
-  }
 }
 
 // `cost` is the number of areas that the cut passes through.

@@ -2,15 +2,13 @@
 // need a tile at each crossing, so one plate can be far larger than the layers that it stands for.
 import ./area { Area }
 import ./art { Art, Layer }
-import ./regions
+import ./measure { outlines }
 
 // A plate may have this many tiles in all, or this many for each patch if that's more.
 pub data Allowance { in_all: Size = 10_000, per_patch: Size = 16 }
 
 // Each tile of a plate that's drawn counts as a patch.
-pub fn Allowance.max_tiles(self, art: Art) -> Int {
-  max(@in_all, @per_patch * regions.outlines(art).size)
-}
+pub fn Allowance.max_tiles(self, art: Art) -> Int { max(@in_all, @per_patch * outlines(art).size) }
 
 // The total width and height of some patches, as far as they're on the page. These only guide a
 // choice, so they needn't be exact.
@@ -24,7 +22,7 @@ pub fn lower_size(run: [Layer], page: Area) -> Int {
 
   var totals = List<Lengths>(), total = Lengths {}
   for layer in run {
-    for area in regions.outlines(layer.art) {
+    for area in outlines(layer.art) {
       if not area.overlaps(page) { continue }
       total.across += F64(min(area.right, page.right) - max(area.left, page.left))
       total.down += F64(min(area.bottom, page.bottom) - max(area.top, page.top))

@@ -3,7 +3,8 @@
 part proofs/stack
 
 import ./area { Area, Point }
-import ./art { Art, Layer, Probe, is_clear_in }
+import ./art { Layer, Probe, is_clear_in }
+import ./measure { around_all, bounds }
 import ./shade { Shade }
 
 // The first `indexed` layers are in the blocks, and each block is at most half the size of the one
@@ -196,34 +197,4 @@ fn add_near(trees: [Tree], area: Area, edit near: List<Size>) {
       :trees(inner) => add_near(inner, area, edit near)
     }
   }
-}
-
-// Returns a box around the art's tiles and lettering, or none if it has neither. Masks are ignored.
-pub fn bounds(art: Art) -> Area? {
-  claim every probe: Probe {
-    art.shade(probe) == Shade.clear() or (result is some(area) and area.has(probe.point))
-  }
-
-  match art {
-    :plate(plate) => around_all(plate.tiles, tile => tile.area)
-    :lettering(lettering) => lettering.area
-    :group(layers) => {
-      areas = layers.map(layer => bounds(layer.art))
-      around_all(areas, area => area)
-    }
-    :faded(inner, _) | :masked(inner, _) => bounds(inner)
-  }
-}
-
-fn around_all<T: Any>(items: [T], area_of: fn(T) -> Area?) -> Area? {
-  var box: Area? = none
-  for at, item in items {
-    invariant every done in items[..at] {
-      if area_of(done) is some(area) { box is some(so_far) and so_far.contains(area) }
-    }
-
-    if area_of(item) is some(area) { box = area.around(box else area) }
-  }
-
-  box
 }
