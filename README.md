@@ -240,7 +240,7 @@ Proved of the files:
 
 Checked on every run. If one of these fails, the program panics with exit code 101 and saves nothing.
 - Writing the text isn't proved, so `flatten` reads its own output back, and checks that it has the
-  very steps that were written (src/readback.stet). It's proved that a text which passes has, as
+  very steps that were written (src/matching.stet). It's proved that a text which passes has, as
   this program reads it, the episode's pixels for any lettering, and all of its lettering, even any
   that never shows.
 - The proof doesn't trust the library's greatest common divisor: each division by it is checked to

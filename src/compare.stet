@@ -10,7 +10,7 @@ import random
 import ./area { Area, Point }
 import ./art { Art, Episode, Inks, Lettering, Probe, uses_in }
 import ./color { Channel, Color }
-import ./readback
+import ./matching
 import ./regions
 import ./shade { Shade }
 import ./simplify
@@ -145,7 +145,7 @@ fn difference_in(first: Art, second: Art, region: Area, images: Images) -> Diffe
     regions.halves(first_part, region)
   } else if not regions.is_even(second_part, region) {
     regions.halves(second_part, region)
-  } else if readback.arts_match(first_part, second_part) {
+  } else if matching.arts_match(first_part, second_part) {
     // The same steps give the same pixels with any images, and painting them may be slow.
     return none
   } else {

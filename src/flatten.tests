@@ -1,6 +1,6 @@
+import ./matching
 import ./model
 import ./parse
-import ./readback
 import ./write
 
 // The steps on one line, with each plate shown as the names of the patches in it.
@@ -347,7 +347,7 @@ test "however art is split, it has the model's pixels and lettering, and gains n
     flat = parse.episode(text)
     model.expect_same_picture(scene, flat)
     model.expect_same_lettering(scene, flat)
-    expect readback.episodes_match(flat, steps)
+    expect matching.episodes_match(flat, steps)
     expect layer_count(steps.layers) == layer_count(flat.layers) <= layer_count(episode.layers)
     expect nesting(text) <= max(nesting(scene.source()), 1)
     expect_nothing_buried(:group(steps.layers), steps.page)

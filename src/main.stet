@@ -9,9 +9,9 @@ import ./art { Art, Episode, agree_in, same_lettering }
 import ./compare { Difference, Trial }
 import ./flatten
 import ./mark
+import ./matching
 import ./parse
 import ./png
-import ./readback
 import ./render { SliceHeight }
 import ./translation { Entry, Translation }
 import ./write
@@ -87,7 +87,7 @@ fn flattened_text(original: Episode) -> (Text, Episode) {
   steps = flatten.flatten(original)
   text = "{mark.line}\n{write.episode(steps)}"
   flat = parse.episode(text) catch e { panic("the flattened episode doesn't read back: {e}") }
-  if not readback.episodes_match(flat, steps) {
+  if not matching.episodes_match(flat, steps) {
     panic("the flattened episode reads back as other steps")
   }
 

@@ -91,9 +91,9 @@ pub fn merged(take layers: List<Layer>, ground: Ground = :sheet) -> List<Layer> 
   claim keeps_order(unpacked(result), old layers)
 
   var unchecked = List.filled_by(layers.size, at => Int(at))
-  Split { run: base, rest: above } = take match ground {
+  Gathered { run: base, rest: above } = take match ground {
     :sheet => gather(layers, :base, edit unchecked)
-    :layers => Split { run: [], rest: layers }
+    :layers => Gathered { run: [], rest: layers }
   }
 
   var steps = List<Layer>(), rest = above
@@ -115,17 +115,17 @@ pub fn merged(take layers: List<Layer>, ground: Ground = :sheet) -> List<Layer> 
     }
 
     kind: Run = if lowest.art.is_fixed() { :plate(lowest.blend) } else { :lettering }
-    split = gather(rest, kind, edit unchecked)
+    gathered = gather(rest, kind, edit unchecked)
     if kind is :plate(blend) {
-      proof run_is_unpacked(steps, split.run, blend)
-      steps.push(Layer { art: :group(take split.run), blend })
+      proof run_is_unpacked(steps, gathered.run, blend)
+      steps.push(Layer { art: :group(take gathered.run), blend })
     } else {
-      proof stacks_add(steps, split.run)
-      proof lettering_is_not_unpacked(steps, split.run)
-      steps.append(take split.run)
+      proof stacks_add(steps, gathered.run)
+      proof lettering_is_not_unpacked(steps, gathered.run)
+      steps.append(take gathered.run)
     }
 
-    rest = take split.rest
+    rest = take gathered.rest
   }
 
   steps
@@ -135,13 +135,13 @@ pub fn merged(take layers: List<Layer>, ground: Ground = :sheet) -> List<Layer> 
 type Run = base | plate(Blend) | lettering
 
 // A stack in two parts, with the run below the rest.
-type Split { run: List<Layer>, rest: List<Layer> }
+type Gathered { run: List<Layer>, rest: List<Layer> }
 
 // Moves each layer that suits this kind of run to the bottom, if it can get there.
 //
 // `unchecked` has a count for each layer, and afterward for each of the rest: only that many at the
 // bottom of the stack could be in its way. A wrong count would cost time, but change no answer.
-fn gather(take layers: List<Layer>, kind: Run, edit unchecked: List<Int>) -> Split {
+fn gather(take layers: List<Layer>, kind: Run, edit unchecked: List<Int>) -> Gathered {
   claim every probe: Probe {
     every backdrop: Shade {
       painted(result.rest, probe, painted(result.run, probe, backdrop))
@@ -195,7 +195,7 @@ fn gather(take layers: List<Layer>, kind: Run, edit unchecked: List<Int>) -> Spl
     unchecked.push(count)
   }
 
-  Split { run: run.into_layers(), rest: rest.into_layers() }
+  Gathered { run: run.into_layers(), rest: rest.into_layers() }
 }
 
 // Returns the position of a layer that this one can't pass. The first `unchecked` are tried first,

@@ -9,7 +9,7 @@ import ./shade { Blend, Shade }
 import ./stack { Stack }
 
 // Drawing the layers one by one does the same as drawing the art with this blend.
-spec fn stand_for(layers: [Layer], art: Art, blend: Blend) -> Bool {
+spec fn are_opened_from(layers: [Layer], art: Art, blend: Blend) -> Bool {
   same_picture(:group(layers), art)
     and same_lettering(:group(layers), art)
     and act_as_one(layers, blend)
@@ -53,7 +53,7 @@ fn ungrouped_inside(art: Art) -> Art {
 
 // Returns none if the art has to stay one layer.
 fn opened(art: Art, blend: Blend) -> List<Layer>? {
-  claim if result is some(layers) { stand_for(layers, art, blend) }
+  claim if result is some(layers) { are_opened_from(layers, art, blend) }
 
   match art {
     // Separate layers move more freely, but merging first settles the blends among the fixed ones.
@@ -148,7 +148,7 @@ fn clipped(layers: [Layer], stencil: Art) -> List<Layer> {
 
 // Returns the layers of a group as they'd be drawn without it, if each of them allows that.
 fn loosened(layers: [Layer], blend: Blend) -> List<Layer>? {
-  claim if result is some(loose) { stand_for(loose, :group(layers), blend) }
+  claim if result is some(loose) { are_opened_from(loose, :group(layers), blend) }
 
   var loose = Stack()
   for at, layer in layers {

@@ -1,5 +1,7 @@
-// Checks that a text reads back as the very steps that were written. Writing isn't proved, and
-// comparing pixels only tries made-up lettering, and misses any that never shows.
+// Tells whether two pictures have the very same steps, and so are alike with any lettering.
+// - `flatten` checks by this that its text reads back as what was written. Writing isn't proved,
+//   and comparing pixels only tries made-up lettering, and misses any that never shows.
+// - `compare` uses it to skip painting a region where both versions come down to the same steps.
 import ./art {
   Art, Episode, Layer, Lettering, Probe, Tile, painted, same_lettering, same_picture, tiled,
   uses_in,
