@@ -10,6 +10,12 @@ import ./shade { Blend, Shade }
 // Only what's inside `page` is part of the picture.
 pub data Episode { page: Area, layers: List<Layer> }
 
+// The episode's layers as one piece of art, painted on a clear sheet.
+pub fn Episode.picture(self) -> Art { :group(@layers) }
+
+// The same, without copying the layers.
+pub fn Episode.into_picture(take self) -> Art { :group(take @layers) }
+
 pub data Layer { art: Art, blend: Blend }
 
 pub type Art =

@@ -8,7 +8,7 @@ part proofs/compare
 
 import random
 import ./area { Area, Point }
-import ./art { Art, Episode, Inks, Lettering, Probe, uses_in }
+import ./art { Art, Episode, Inks, Lettering, Probe }
 import ./color { Channel, Color }
 import ./matching
 import ./regions
@@ -45,8 +45,7 @@ pub fn difference(first: Episode, second: Episode) -> Difference? {
   // "Identical" means that no pixel of the page differs in any trial. One that does comes before
   // any move.
   claim if result is none or result is some(:moved(_, _)) {
-    Images.for_episodes(first, second)
-      .show_the_same(:group(first.layers), :group(second.layers), first.page)
+    Images.for_episodes(first, second).show_the_same(first.picture(), second.picture(), first.page)
   }
 
   // It also means that each lettering which both have is in the same area, even if it never shows.
@@ -59,7 +58,7 @@ pub fn difference(first: Episode, second: Episode) -> Difference? {
   // A pixel that's reported is on the page, and does have those two different colors.
   claim if result is some(found) and found is :pixel(_, _, _, _) {
     Images.for_episodes(first, second)
-      .bear_out(found, :group(first.layers), :group(second.layers), first.page)
+      .bear_out(found, first.picture(), second.picture(), first.page)
   }
 
   // A move that's reported is a real one, and the first by name.
@@ -67,14 +66,14 @@ pub fn difference(first: Episode, second: Episode) -> Difference? {
 
   if first.page != second.page { return :page_size }
   images = Images.for_episodes(first, second)
-  difference_in(:group(first.layers), :group(second.layers), first.page, images)
+  difference_in(first.picture(), second.picture(), first.page, images)
     else first_move(first, second)
 }
 
 // The first version uses one lettering, and the second uses the other: its name in another area.
 spec fn has_moved(first: Episode, second: Episode, one: Lettering, other: Lettering) -> Bool {
-  uses_in(first.layers, one) > 0
-    and uses_in(second.layers, other) > 0
+  first.picture().uses_of(one) > 0
+    and second.picture().uses_of(other) > 0
     and one.name == other.name
     and one.area != other.area
 }
@@ -96,8 +95,8 @@ fn first_move(first: Episode, second: Episode) -> Difference? {
     }
   }
 
-  namesakes = Art.group(second.layers).letterings_by_name().group_by(other => other.name)
-  letterings = Art.group(first.layers).letterings_by_name()
+  namesakes = second.picture().letterings_by_name().group_by(other => other.name)
+  letterings = first.picture().letterings_by_name()
   for at, one in letterings {
     invariant every done in letterings[..at] {
       every other: Lettering { not has_moved(first, second, done, other) }
@@ -235,12 +234,12 @@ spec fn Images.are_used(self, probe: Probe, trial: Trial) -> Bool {
 
 fn Images.for_episodes(first: Episode, second: Episode) -> Images {
   claim every lettering: Lettering {
-    if uses_in(first.layers, lettering) + uses_in(second.layers, lettering) > 0 {
+    if first.picture().uses_of(lettering) + second.picture().uses_of(lettering) > 0 {
       every trial: Trial { result.pixels.has((lettering.name, trial)) }
     }
   }
 
-  Images.for_names(lettering_names(:group(first.layers), :group(second.layers)))
+  Images.for_names(lettering_names(first.picture(), second.picture()))
 }
 
 // The seed is fixed, so that a run can be repeated.

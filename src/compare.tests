@@ -52,7 +52,7 @@ test "the verdict is that of painting every pixel" (seed: u64, first: u8, second
   if changed.layers.is_empty() { return }
   changed.layers.swap(first % changed.layers.size, second % changed.layers.size)
 
-  (before, after) = (Art.group(original.layers), Art.group(changed.layers))
+  (before, after) = (original.picture(), changed.picture())
   names = lettering_names(before, after)
   images = Images.for_names(names)
   var differs = false

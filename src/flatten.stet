@@ -13,10 +13,10 @@ import ./ungroup { ungrouped }
 pub fn flatten(episode: Episode, allowance: Allowance = Allowance {}) -> Episode {
   // Each pixel of the page is exactly as it was, whatever the lettering.
   claim result.page == episode.page
-  claim agree_in(:group(result.layers), :group(episode.layers), episode.page)
+  claim agree_in(result.picture(), episode.picture(), episode.page)
 
   // Each lettering is still a step of its own, with its name and its area, as often as it was.
-  claim same_lettering(:group(result.layers), :group(episode.layers))
+  claim same_lettering(result.picture(), episode.picture())
 
   // 1. Groups are opened.
   var steps = flattened_sheet(ungrouped(episode.layers), episode.page, allowance)

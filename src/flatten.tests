@@ -193,13 +193,13 @@ test "a buried step that has lettering stays whole" {
 
 // The count that `flatten` prints for what it saved.
 fn layers_after(episode: Episode) -> Int {
-  Art.group(parse.episode(write.episode(flatten(episode))).layers).layer_count()
+  parse.episode(write.episode(flatten(episode))).picture().layer_count()
 }
 
 test "panels inside panels, with lettering that crosses them all, don't gain layers" {
   panels = List.filled_by(20, at => "group mask \{ patch {at} 0 25 25 #000000 } \{ {hello}\n")
   episode = parse.episode("page 100 100 {panels.join("")}{"}".repeat(20)}")
-  expect Art.group(episode.layers).layer_count() == 60
+  expect episode.picture().layer_count() == 60
   expect layers_after(episode) <= 60
 }
 
@@ -208,7 +208,7 @@ test "flattening never leaves more layers than there were" (seed: u32) {
     scene_seed = u64(Int(seed) * 10 + round)
     for scene in [model.scene(scene_seed), model.panel_scene(scene_seed)] {
       episode = parse.episode(scene.source())
-      expect layers_after(episode) <= Art.group(episode.layers).layer_count()
+      expect layers_after(episode) <= episode.picture().layer_count()
     }
   }
 }
@@ -253,7 +253,7 @@ fn expect_nothing_buried(art: Art, page: Area) {
 test "no buried step without lettering is left, at any depth" (seed: u32) {
   for round in 0..10 {
     flat = flatten(parse.episode(model.repainted_scene(u64(Int(seed) * 10 + round)).source()))
-    expect_nothing_buried(:group(flat.layers), flat.page)
+    expect_nothing_buried(flat.picture(), flat.page)
   }
 }
 
@@ -350,6 +350,6 @@ test "however art is split, it has the model's pixels and lettering, and gains n
     expect matching.episodes_match(flat, steps)
     expect layer_count(steps.layers) == layer_count(flat.layers) <= layer_count(episode.layers)
     expect nesting(text) <= max(nesting(scene.source()), 1)
-    expect_nothing_buried(:group(steps.layers), steps.page)
+    expect_nothing_buried(steps.picture(), steps.page)
   }
 }

@@ -73,7 +73,7 @@ fn verdict(difference: Difference?) -> Text {
 }
 
 fn size_of(episode: Episode) -> Text {
-  picture = Art.group(episode.layers)
+  picture = episode.picture()
   layers = picture.layer_count().with_noun("layer", "layers")
   "{layers}, with {picture.letterings().size.with_commas()} for lettering"
 }
@@ -81,8 +81,8 @@ fn size_of(episode: Episode) -> Text {
 // Returns the text to save, and what a later run would read from it.
 fn flattened_text(original: Episode) -> (Text, Episode) {
   claim result.1.page == original.page
-  claim agree_in(:group(result.1.layers), :group(original.layers), original.page)
-  claim same_lettering(:group(result.1.layers), :group(original.layers))
+  claim agree_in(result.1.picture(), original.picture(), original.page)
+  claim same_lettering(result.1.picture(), original.picture())
 
   steps = flatten.flatten(original)
   text = "{mark.line}\n{write.episode(steps)}"
@@ -145,8 +145,8 @@ fn flatten_file(file: cli.File, out: cli.File) -> u8 {
       source == file and any parse.episode(text) returned saved {
         text.bytes == bytes
           and saved.page == original.page
-          and agree_in(:group(saved.layers), :group(original.layers), original.page)
-          and same_lettering(:group(saved.layers), :group(original.layers))
+          and agree_in(saved.picture(), original.picture(), original.page)
+          and same_lettering(saved.picture(), original.picture())
           and any compare.difference(one, other) returned none {
             one == original and other == saved
           }
@@ -278,9 +278,7 @@ fn render_file(file: cli.File, lettering: cli.File, out: cli.File, height: Slice
       and (any io.exists(name) returned false { name == path })
       and (any translation.load(_, _) returned loaded { identical(loaded, images) })
       and any read_episode(source) returned read {
-        source == file
-          and art == :group(read.layers)
-          and render.are_slices(areas, read.page, height)
+        source == file and art == read.picture() and render.are_slices(areas, read.page, height)
       }
   }
 
@@ -290,7 +288,7 @@ fn render_file(file: cli.File, lettering: cli.File, out: cli.File, height: Slice
 
   episode = read_episode(file)
   slices = slices_of(episode.page, height)
-  picture = Art.group(take episode.layers)
+  picture = episode.into_picture()
   language = translation.load(picture, name => look_up(lettering.path(), name))
   if io.exists(out.path()) { fail already_exists(out.path()) }
   for line in save_slices(out.path(), picture, slices, language) { Console.print(line) }

@@ -11,7 +11,7 @@ import ./shade { Shade }
 // Returns true if they have the same page and the same steps. The plates' sources don't count.
 pub fn episodes_match(first: Episode, second: Episode) -> Bool {
   claim if result {
-    first.page == second.page and are_alike(:group(first.layers), :group(second.layers))
+    first.page == second.page and are_alike(first.picture(), second.picture())
   }
 
   first.page == second.page and layers_match(first.layers, second.layers)

@@ -3,7 +3,7 @@
 import big { Integer }
 import random
 import ./area { Area, Point }
-import ./art { Art, Episode, Inks, Layer, Lettering }
+import ./art { Episode, Inks, Layer, Lettering }
 import ./color { Color }
 import ./fraction { Fraction }
 import ./image
@@ -336,7 +336,7 @@ fn Scene.pixel_of(self, nodes: [Node], point: Point, inks: [Rgba]) -> Pixel {
 // Expects each pixel of the episode to be the scene's, with random lettering.
 pub fn expect_same_picture(scene: Scene, episode: Episode) {
   var rng = random.new(1)
-  picture = Art.group(episode.layers)
+  picture = episode.picture()
   for y in 0..page_size {
     for x in 0..page_size {
       point = Point { x, y }
@@ -439,7 +439,7 @@ pub fn expect_same_lettering(scene: Scene, episode: Episode) {
     }
   })
 
-  expect Art.group(episode.layers).letterings().sorted_by(lettering => lettering.name[..])
+  expect episode.picture().letterings().sorted_by(lettering => lettering.name[..])
     == expected.sorted_by(lettering => lettering.name[..])
 }
 

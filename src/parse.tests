@@ -2,7 +2,7 @@ import ./area { Point }
 import ./model
 
 fn color_of(layers: Str) -> Color {
-  Art.group(episode("page 1 1 {layers}").layers).color_at(Point { x: 0, y: 0 }, Map()).reduced()
+  episode("page 1 1 {layers}").picture().color_at(Point { x: 0, y: 0 }, Map()).reduced()
 }
 
 fn problem(text: Str) -> Text {

@@ -4,7 +4,7 @@ import ./write
 
 fn baked(layers: Str) -> List<Text> {
   episode = parse.episode("page 9 9 {layers}")
-  bake(:group(episode.layers), episode.page).tiles.map(tile => {
+  bake(episode.picture(), episode.page).tiles.map(tile => {
     Area { left, top, right, bottom } = tile.area
     "{left},{top} to {right},{bottom} {write.color(tile.color.value)}"
   })

@@ -11,7 +11,7 @@ fn even_regions(art: Art, region: Area) -> List<Area> {
 
 test "a page is cut into regions that have each pixel once" (seed: u64) {
   episode = parse.episode(model.scene(seed).source())
-  regions = even_regions(:group(episode.layers), episode.page)
+  regions = even_regions(episode.picture(), episode.page)
   for y in 0..model.page_size {
     for x in 0..model.page_size {
       expect regions.count(region => region.has(Point { x, y })) == 1

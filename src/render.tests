@@ -30,7 +30,7 @@ fn rendered(episode: Episode, scene: Scene, height: SliceHeight) -> List<List<Pi
     files["{model.name_of(id).replace("// ", "-- ")}.png"] = :file(png.encode(picture))
   }
 
-  picture = Art.group(episode.layers)
+  picture = episode.picture()
   language = translation.load(picture, name => files[name])
   slices(episode.page, height).flat_map(slice => image_of(picture, slice, language).rows)
 }

@@ -1,7 +1,7 @@
 import random
 import ./parse
 
-fn picture(layers: Str) -> Art { :group(parse.episode("page 9 9 {layers}").layers) }
+fn picture(layers: Str) -> Art { parse.episode("page 9 9 {layers}").picture() }
 
 const middle = Area { left: 3, top: 3, right: 6, bottom: 6 }
 

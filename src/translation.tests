@@ -11,7 +11,7 @@ fn numbered(width: Size, height: Size) -> Entry {
 
 fn loaded(layers: Str, folder: [(Text, Entry)]) -> Translation {
   files = Map.of_pairs(folder)
-  load(:group(parse.episode("page 5 4 {layers}").layers), name => files.get(name) else :missing)
+  load(parse.episode("page 5 4 {layers}").picture(), name => files.get(name) else :missing)
 }
 
 fn messages(layers: Str, folder: [(Text, Entry)]) -> List<Text> {
