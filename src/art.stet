@@ -130,6 +130,16 @@ pub spec fn same_lettering(first: Art, second: Art) -> Bool {
   every lettering: Lettering { first.uses_of(lettering) == second.uses_of(lettering) }
 }
 
+// Either can take the other's place. To say this of two lists of layers, make each a group.
+pub spec fn are_alike(first: Art, second: Art) -> Bool {
+  same_picture(first, second) and same_lettering(first, second)
+}
+
+// The same, but only the region's pixels count. All of the lettering still does.
+pub spec fn are_alike_in(first: Art, second: Art, region: Area) -> Bool {
+  agree_in(first, second, region) and same_lettering(first, second)
+}
+
 pub spec fn Art.is_without_lettering(self) -> Bool {
   every lettering: Lettering { @uses_of(lettering) == 0 }
 }
@@ -137,7 +147,7 @@ pub spec fn Art.is_without_lettering(self) -> Bool {
 // Returns what the layers paint on a clear sheet. A lone layer needs no group for that, and its
 // blend is dropped, since no blend makes a difference with nothing below it.
 pub fn Art.of_sheet(take layers: List<Layer>) -> Art {
-  claim same_picture(result, :group(old layers)) and same_lettering(result, :group(old layers))
+  claim are_alike(result, :group(old layers))
 
   if layers.size == 1 { layers.remove(0).art } else { :group(layers) }
 }

@@ -1,7 +1,7 @@
 // Bakes each run of a merged stack into a plate, and splits a run that's too intricate for one.
 // Any other layer that can't be a plate is left as it is, for src/flatten.stet to look inside.
 import ./area { Area }
-import ./art { Art, Layer, Lettering, Probe, agree_in, painted, same_lettering, uses_in }
+import ./art { Art, Layer, Probe, are_alike_in, painted, same_lettering }
 import ./merge { Ground }
 import ./plates
 import ./shade { Shade }
@@ -10,7 +10,7 @@ import ./split { Allowance }
 // On this ground, the steps paint what the layers do, and they have the same lettering.
 pub spec fn can_stand_for(steps: [Layer], layers: [Layer], ground: Ground, page: Area) -> Bool {
   plates.are_draws_tidy(steps, page)
-    and (every lettering: Lettering { uses_in(steps, lettering) == uses_in(layers, lettering) })
+    and same_lettering(:group(steps), :group(layers))
     and every probe: Probe {
       every backdrop: Shade {
         if page.has(probe.point) and ground.allows(backdrop) {
@@ -81,7 +81,7 @@ fn split_in_two(run: [Layer], ground: Ground, page: Area, allowance: Allowance) 
 
 // Returns the art as one plate, or as it is if it has lettering or is too intricate.
 pub fn baked_whole(take art: Art, page: Area, allowance: Allowance) -> Art {
-  claim agree_in(result, old art, page) and same_lettering(result, old art)
+  claim are_alike_in(result, old art, page)
   claim plates.is_tidy_if_plate(result, page)
   claim result is :plate(_) or result == old art
 

@@ -7,7 +7,7 @@
 part proofs/bury
 
 import ./area { Area, Point }
-import ./art { Art, Layer, Lettering, Probe, Tile, painted, uses_in }
+import ./art { Art, Layer, Probe, Tile, are_alike_in, painted }
 import ./plates
 import ./regions
 import ./shade { Shade }
@@ -48,15 +48,10 @@ pub fn without_buried(take steps: List<Layer>, page: Area) -> List<Layer> {
   claim result == unburied(old steps, (old steps).size, page)
 
   // No pixel changes, and no lettering is lost.
-  claim every probe: Probe {
-    if page.has(probe.point) {
-      painted(result, probe, Shade.clear()) == painted(old steps, probe, Shade.clear())
-    }
-  } by {
-    picture_is_kept(old steps, (old steps).size, page, probe)
+  claim are_alike_in(:group(result), :group(old steps), page) by {
+    picture_is_kept(old steps, page)
   }
 
-  claim every lettering: Lettering { uses_in(result, lettering) == uses_in(old steps, lettering) }
   claim plates.are_draws_tidy(result, page)
 
   staying = staying_steps(steps, page)

@@ -2,7 +2,7 @@
 // stages. The first is done once, for the whole episode. The other three are done for each *sheet*,
 // which is the page, or a group or a mask that remains.
 import ./area { Area }
-import ./art { Art, Episode, Layer, agree_in, layer_count, same_lettering }
+import ./art { Art, Episode, Layer, agree_in, are_alike_in, layer_count, same_lettering }
 import ./bake
 import ./bury
 import ./merge
@@ -52,7 +52,7 @@ fn flattened_sheet(take layers: List<Layer>, page: Area, allowance: Allowance) -
 // Flattens the groups and masks of art that's already been baked if it could be.
 fn flattened_inside(take art: Art, page: Area, allowance: Allowance) -> Art {
   proved require plates.is_tidy_if_plate(art, page)
-  claim agree_in(result, old art, page) and same_lettering(result, old art)
+  claim are_alike_in(result, old art, page)
   claim plates.is_tidy_if_plate(result, page)
 
   match take art {

@@ -5,7 +5,7 @@ import io
 import scan
 import system
 import ./area { Area }
-import ./art { Art, Episode, agree_in, same_lettering }
+import ./art { Art, Episode, are_alike_in }
 import ./compare { Difference, Trial }
 import ./flatten
 import ./mark
@@ -81,8 +81,7 @@ fn size_of(episode: Episode) -> Text {
 // Returns the text to save, and what a later run would read from it.
 fn flattened_text(original: Episode) -> (Text, Episode) {
   claim result.1.page == original.page
-  claim agree_in(result.1.picture(), original.picture(), original.page)
-  claim same_lettering(result.1.picture(), original.picture())
+  claim are_alike_in(result.1.picture(), original.picture(), original.page)
 
   steps = flatten.flatten(original)
   text = "{mark.line}\n{write.episode(steps)}"
@@ -145,8 +144,7 @@ fn flatten_file(file: cli.File, out: cli.File) -> u8 {
       source == file and any parse.episode(text) returned saved {
         text.bytes == bytes
           and saved.page == original.page
-          and agree_in(saved.picture(), original.picture(), original.page)
-          and same_lettering(saved.picture(), original.picture())
+          and are_alike_in(saved.picture(), original.picture(), original.page)
           and any compare.difference(one, other) returned none {
             one == original and other == saved
           }

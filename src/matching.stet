@@ -2,11 +2,7 @@
 // - `flatten` checks by this that its text reads back as what was written. Writing isn't proved,
 //   and comparing pixels only tries made-up lettering, and misses any that never shows.
 // - `compare` uses it to skip painting a region where both versions come down to the same steps.
-import ./art {
-  Art, Episode, Layer, Lettering, Probe, Tile, painted, same_lettering, same_picture, tiled,
-  uses_in,
-}
-import ./shade { Shade }
+import ./art { Art, Episode, Layer, Probe, Tile, are_alike, tiled }
 
 // Returns true if they have the same page and the same steps. The plates' sources don't count.
 pub fn episodes_match(first: Episode, second: Episode) -> Bool {
@@ -17,30 +13,12 @@ pub fn episodes_match(first: Episode, second: Episode) -> Bool {
   first.page == second.page and layers_match(first.layers, second.layers)
 }
 
-pub spec fn are_alike(first: Art, second: Art) -> Bool {
-  same_picture(first, second) and same_lettering(first, second)
-}
-
 fn layers_match(first: [Layer], second: [Layer]) -> Bool {
-  claim if result {
-    every probe: Probe {
-      painted(first, probe, Shade.clear()) == painted(second, probe, Shade.clear())
-    }
-  }
-
-  claim if result {
-    every lettering: Lettering { uses_in(first, lettering) == uses_in(second, lettering) }
-  }
+  claim if result { are_alike(:group(first), :group(second)) }
 
   if first.size != second.size { return false }
   for at, layer in first {
-    invariant every probe: Probe {
-      painted(first[..at], probe, Shade.clear()) == painted(second[..at], probe, Shade.clear())
-    }
-
-    invariant every lettering: Lettering {
-      uses_in(first[..at], lettering) == uses_in(second[..at], lettering)
-    }
+    invariant are_alike(:group(first[..at]), :group(second[..at]))
 
     if layer.blend != second[at].blend or not arts_match(layer.art, second[at].art) { return false }
   }

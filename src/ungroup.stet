@@ -1,8 +1,6 @@
 // Opens each group whose layers can be drawn straight onto what's below it, so that its fixed art
 // can merge with art from other groups.
-import ./art {
-  Art, Layer, Lettering, Probe, Tile, painted, same_lettering, same_picture, tiled, uses_in,
-}
+import ./art { Art, Layer, Probe, Tile, are_alike, painted, tiled }
 import ./merge { act_as_one, can_join, merged }
 import ./overlap { is_apart_from_all, lies_on_solid }
 import ./shade { Blend, Shade }
@@ -10,23 +8,15 @@ import ./stack { Stack }
 
 // Drawing the layers one by one does the same as drawing the art with this blend.
 spec fn are_opened_from(layers: [Layer], art: Art, blend: Blend) -> Bool {
-  same_picture(:group(layers), art)
-    and same_lettering(:group(layers), art)
-    and act_as_one(layers, blend)
+  are_alike(:group(layers), art) and act_as_one(layers, blend)
 }
 
 pub fn ungrouped(layers: [Layer]) -> List<Layer> {
-  claim every probe: Probe {
-    painted(result, probe, Shade.clear()) == painted(layers, probe, Shade.clear())
-  }
-
-  claim every lettering: Lettering { uses_in(result, lettering) == uses_in(layers, lettering) }
+  claim are_alike(:group(result), :group(layers))
 
   var stack = List<Layer>()
   for at, layer in layers {
-    invariant every probe: Probe {
-      painted(stack, probe, Shade.clear()) == painted(layers[..at], probe, Shade.clear())
-    }
+    invariant are_alike(:group(stack), :group(layers[..at]))
 
     art = ungrouped_inside(layer.art)
     if opened(art, layer.blend) is some(inner) {
@@ -41,7 +31,7 @@ pub fn ungrouped(layers: [Layer]) -> List<Layer> {
 }
 
 fn ungrouped_inside(art: Art) -> Art {
-  claim same_picture(result, art) and same_lettering(result, art)
+  claim are_alike(result, art)
 
   match art {
     :plate(_) | :lettering(_) => art
@@ -124,12 +114,7 @@ fn is_worth_clipping(runs: [Layer], stencil: Art, merged_away: Int) -> Bool {
 // Applies the stencil to each layer that reaches outside it.
 fn clipped(layers: [Layer], stencil: Art) -> List<Layer> {
   proved require is_all_or_nothing(stencil) and stencil.is_without_lettering()
-  claim every probe: Probe {
-    painted(result, probe, Shade.clear())
-      == painted(layers, probe, Shade.clear()).through(stencil.shade(probe))
-  }
-
-  claim every lettering: Lettering { uses_in(result, lettering) == uses_in(layers, lettering) }
+  claim are_alike(:group(result), :masked(:group(layers), stencil))
 
   var opening = Stack([Layer { art: stencil, blend: :cover }])
   var cut = List<Layer>()
@@ -152,13 +137,7 @@ fn loosened(layers: [Layer], blend: Blend) -> List<Layer>? {
 
   var loose = Stack()
   for at, layer in layers {
-    invariant every probe: Probe {
-      painted(loose.layers, probe, Shade.clear()) == painted(layers[..at], probe, Shade.clear())
-    }
-
-    invariant every lettering: Lettering {
-      uses_in(loose.layers, lettering) == uses_in(layers[..at], lettering)
-    }
+    invariant are_alike(:group(loose.layers), :group(layers[..at]))
 
     if can_join(edit loose, layer, blend) {
       loose.push(layer)

@@ -72,7 +72,18 @@ proof fn tiles_tell_which_draws_are_buried(
   }
 }
 
-proof fn picture_is_kept(steps: [Layer], count: Int, page: Area, probe: Probe) {
+proof fn picture_is_kept(steps: [Layer], page: Area) {
+  claim every probe: Probe {
+    if page.has(probe.point) {
+      painted(unburied(steps, steps.size, page), probe, Shade.clear())
+        == painted(steps, probe, Shade.clear())
+    }
+  } by {
+    pixel_is_kept(steps, steps.size, page, probe)
+  }
+}
+
+proof fn pixel_is_kept(steps: [Layer], count: Int, page: Area, probe: Probe) {
   require 0 <= count <= steps.size
   decreases count
   claim if page.has(probe.point) {
@@ -81,5 +92,5 @@ proof fn picture_is_kept(steps: [Layer], count: Int, page: Area, probe: Probe) {
       or any later in count..steps.size { hides_below(steps[later], probe) }
   }
 
-  if count > 0 { picture_is_kept(steps, count - 1, page, probe) }
+  if count > 0 { pixel_is_kept(steps, count - 1, page, probe) }
 }
