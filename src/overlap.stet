@@ -1,7 +1,7 @@
 // Finds out where layers lie in relation to each other. Lettering counts as filling its whole
 // declared area, and as opaque nowhere.
 import ./area { Area }
-import ./art { Art, Layer, Probe, is_clear_in, painted }
+import ./art { Art, Layer, Probe, is_clear_in, is_opaque_in, painted }
 import ./measure { bounds }
 import ./shade { Shade }
 import ./solid { is_solid_over }
@@ -56,12 +56,6 @@ pub spec fn is_backed(art: Art, ground: [Layer]) -> Bool {
   }
 }
 
-spec fn is_opaque_at(ground: [Layer], area: Area) -> Bool {
-  every probe: Probe {
-    if area.has(probe.point) { painted(ground, probe, Shade.clear()).is_opaque() }
-  }
-}
-
 proof fn one_layer_is_enough(ground: [Layer]) {
   claim every layer in ground {
     every probe: Probe {
@@ -80,7 +74,7 @@ pub fn lies_on_solid(art: Art, edit ground: Stack) -> Bool {
   match art {
     :plate(plate) => {
       for at, tile in plate.tiles {
-        invariant every done in plate.tiles[..at] { is_opaque_at(ground.layers, done.area) }
+        invariant every done in plate.tiles[..at] { is_opaque_in(:group(ground.layers), done.area) }
 
         if not is_solid_at(edit ground, tile.area) { return false }
       }
@@ -104,7 +98,7 @@ pub fn lies_on_solid(art: Art, edit ground: Stack) -> Bool {
 
 fn is_solid_at(edit ground: Stack, area: Area) -> Bool {
   claim ground.layers == old ground.layers
-  claim if result { is_opaque_at(ground.layers, area) }
+  claim if result { is_opaque_in(:group(ground.layers), area) }
 
   proof one_layer_is_enough(ground.layers)
 

@@ -97,12 +97,16 @@ fn are_opaque(tiles: [Tile]) -> Bool {
   true
 }
 
+// A layer needs no mask if the stencil is opaque wherever the layer shows. That's what
+// `lies_on_solid` asks of the layers below some art, so the stencil is given to it as those.
+fn as_ground(stencil: Art) -> Stack { Stack([Layer { art: stencil, blend: :cover }]) }
+
 // Opening a panel saves its group and its mask, and each of its plates may then merge with one
 // outside. That isn't sure, so they only count as far as merging has already saved layers inside.
 fn is_worth_clipping(runs: [Layer], stencil: Art, merged_away: Int) -> Bool {
-  var opening = Stack([Layer { art: stencil, blend: :cover }])
+  var ground = as_ground(stencil)
   added = runs.sum(layer => {
-    if layer.art.is_fixed() or lies_on_solid(layer.art, edit opening) { return 0 }
+    if layer.art.is_fixed() or lies_on_solid(layer.art, edit ground) { return 0 }
 
     // A second mask needs a group around the layer.
     if layer.art is :masked(_, _) { 2 } else { 1 }
@@ -116,10 +120,10 @@ fn clipped(layers: [Layer], stencil: Art) -> List<Layer> {
   proved require is_all_or_nothing(stencil) and stencil.is_without_lettering()
   claim are_alike(:group(result), :masked(:group(layers), stencil))
 
-  var opening = Stack([Layer { art: stencil, blend: :cover }])
+  var ground = as_ground(stencil)
   var cut = List<Layer>()
   for layer in layers {
-    art: Art = if lies_on_solid(layer.art, edit opening) {
+    art: Art = if lies_on_solid(layer.art, edit ground) {
       layer.art
     } else {
       :masked(layer.art, copy stencil)
