@@ -215,6 +215,20 @@ pub fn Art.letterings_by_name(self) -> List<Lettering> {
   Set.of(@letterings()).keys().sorted_by(lettering => lettering.name[..])
 }
 
+// The name of each of the art's letterings is one of these.
+pub spec fn Art.has_names_among(self, names: [Text]) -> Bool {
+  every lettering: Lettering {
+    if @uses_of(lettering) > 0 { names.has(lettering.name) }
+  }
+}
+
+// The names are in the order of their first use.
+pub fn Art.lettering_names(self) -> Set<Text> {
+  claim @has_names_among(result.keys())
+
+  Set.of(@letterings().map(lettering => lettering.name))
+}
+
 pub fn Art.color_at(self, point: Point, inks: Inks) -> Color {
   claim every channel: Channel {
     result.shade(channel) == @shade(Probe { point, channel, inks })

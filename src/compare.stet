@@ -8,7 +8,7 @@ part proofs/compare
 
 import random
 import ./area { Area, Point }
-import ./art { Art, Episode, Inks, Lettering, Probe }
+import ./art { Art, Episode, Inks, Lettering, Probe, only_named_inks_count }
 import ./color { Channel, Color }
 import ./matching
 import ./regions
@@ -163,7 +163,7 @@ fn difference_in_even(first: Art, second: Art, region: Area, images: Images) -> 
     images.show_the_same(first, second, region)
   }
 
-  names = lettering_names(first, second)
+  names = first.lettering_names().union(second.lettering_names())
   for done, trial in Trial.all {
     invariant every earlier in Trial.all[..done] {
       every point: Point {
@@ -190,8 +190,8 @@ fn difference_in_even(first: Art, second: Art, region: Area, images: Images) -> 
         point = Point { x: region.left + across, y: region.top + down }
         inks = images.inks(names, trial, point)
         (one, other) = (first.color_at(point, inks), second.color_at(point, inks))
-        proof only_named_inks_count(first, names, point, inks)
-        proof only_named_inks_count(second, names, point, inks)
+        proof only_named_inks_count(first, names.keys(), inks)
+        proof only_named_inks_count(second, names.keys(), inks)
         if not one.is_same_as(other) { return :pixel(point, trial, one, other) }
       }
     }
@@ -204,14 +204,6 @@ fn difference_in_even(first: Art, second: Art, region: Area, images: Images) -> 
   }
 
   none
-}
-
-fn lettering_names(first: Art, second: Art) -> Set<Text> {
-  claim every lettering: Lettering {
-    if first.uses_of(lettering) + second.uses_of(lettering) > 0 { result.has(lettering.name) }
-  }
-
-  Set.of((first.letterings() + second.letterings()).map(lettering => lettering.name))
 }
 
 // The pixels of each image, row by row, by the lettering's name and the trial.
@@ -239,7 +231,7 @@ fn Images.for_episodes(first: Episode, second: Episode) -> Images {
     }
   }
 
-  Images.for_names(lettering_names(first.picture(), second.picture()))
+  Images.for_names(first.picture().lettering_names().union(second.picture().lettering_names()))
 }
 
 // The seed is fixed, so that a run can be repeated.

@@ -53,7 +53,7 @@ test "the verdict is that of painting every pixel" (seed: u64, first: u8, second
   changed.layers.swap(first % changed.layers.size, second % changed.layers.size)
 
   (before, after) = (original.picture(), changed.picture())
-  names = lettering_names(before, after)
+  names = before.lettering_names().union(after.lettering_names())
   images = Images.for_names(names)
   var differs = false
   for trial in Trial.all {

@@ -1,8 +1,6 @@
 // Cuts a page into slices, and works out their pixels in one language.
-part proofs/render
-
 import ./area { Area, Point }
-import ./art { Art, Inks, Lettering, Probe }
+import ./art { Art, Inks, Probe, only_named_inks_count }
 import ./color { Channel, Color }
 import ./image { Image, Pixel }
 import ./regions
@@ -111,7 +109,7 @@ fn Canvas.paint(edit self, picture: Art, region: Area, translation: Translation)
     return
   }
 
-  names = lettering_names(part)
+  names = part.lettering_names().keys()
   var row = List<Pixel>()
   for y in region.top..region.bottom {
     invariant @area == old @area
@@ -151,18 +149,6 @@ fn Canvas.put(edit self, start: Point, pixels: [Pixel]) {
   @rows[start.y - @area.top][left..left + pixels.size].copy_from(pixels)
 }
 
-spec fn has_names(names: [Text], part: Art) -> Bool {
-  every lettering: Lettering {
-    if part.uses_of(lettering) > 0 { names.has(lettering.name) }
-  }
-}
-
-fn lettering_names(part: Art) -> List<Text> {
-  claim has_names(result, part)
-
-  Set.of(part.letterings().map(lettering => lettering.name)).keys()
-}
-
 // The pixel is exact anywhere in the region where these letterings have these inks.
 spec fn results_from(pixel: Pixel, part: Art, region: Area, names: [Text], inks: [Pixel]) -> Bool {
   inks.size == names.size and every probe: Probe {
@@ -176,7 +162,7 @@ spec fn results_from(pixel: Pixel, part: Art, region: Area, names: [Text], inks:
 // `ink_rows` has a row of each name's lettering. The art is even, so a pixel is the same as the one
 // before it unless the lettering changes.
 fn even_row(part: Art, region: Area, names: [Text], ink_rows: [List<Pixel>]) -> List<Pixel> {
-  proved require regions.is_uniform(part, region) and has_names(names, part)
+  proved require regions.is_uniform(part, region) and part.has_names_among(names)
   proved require ink_rows.size == names.size
     and every inks in ink_rows { inks.size == region.right - region.left }
   claim result.size == region.right - region.left
@@ -197,7 +183,7 @@ fn even_row(part: Art, region: Area, names: [Text], ink_rows: [List<Pixel>]) -> 
 }
 
 fn even_pixel(part: Art, region: Area, names: [Text], pixels: [Pixel]) -> Pixel {
-  proved require regions.is_uniform(part, region) and has_names(names, part)
+  proved require regions.is_uniform(part, region) and part.has_names_among(names)
   proved require pixels.size == names.size
   claim results_from(result, part, region, names, pixels)
 

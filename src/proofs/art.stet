@@ -25,3 +25,15 @@ pub proof fn other_inks_are_ignored(art: Art, probe: Probe, inks: Inks) {
     }
   }
 }
+
+// So inks that are right for these names can stand in for a probe's own.
+pub proof fn only_named_inks_count(art: Art, names: [Text], inks: Inks) {
+  require art.has_names_among(names)
+  claim every probe: Probe {
+    if every name in names { probe.ink(name) == Probe { ..probe, inks }.ink(name) } {
+      art.shade(probe) == art.shade(Probe { ..probe, inks })
+    }
+  } by {
+    other_inks_are_ignored(art, probe, inks)
+  }
+}

@@ -20,21 +20,6 @@ spec fn Images.agree_at(
   }
 }
 
-proof fn only_named_inks_count(picture: Art, names: Set<Text>, point: Point, inks: Inks) {
-  require every lettering: Lettering {
-    if picture.uses_of(lettering) > 0 { names.has(lettering.name) }
-  }
-
-  claim every probe: Probe {
-    if probe.point == point
-        and every name in names { probe.ink(name) == Probe { ..probe, inks }.ink(name) } {
-      picture.shade(probe) == picture.shade(Probe { ..probe, inks })
-    }
-  } by {
-    art.other_inks_are_ignored(picture, probe, inks)
-  }
-}
-
 proof fn corner_stands_for_all(
   images: Images,
   first: Art,
