@@ -65,6 +65,14 @@ test "a step with lettering stays, even if it's buried" {
   expect without_buried(steps, page) == steps
 }
 
+test "art that its own mask cuts off needn't be covered" {
+  (lid, page) = steps_of("page 9 9 {new_arm}")
+  for (width, count) in [(4, 1), (5, 2)] {
+    masked = parse.episode("page 9 9 patch 0 0 9 9 #ff0000 mask \{ patch 2 2 {width} 4 #000000 }")
+    expect without_buried(masked.layers + lid, page).size == count
+  }
+}
+
 // Many plates on a small page, so that some are buried and others only just aren't.
 fn crowded_source(seed: u64) -> Text {
   var rng = random.new(seed), text = "page 7 7\n"
@@ -85,38 +93,29 @@ fn crowded_source(seed: u64) -> Text {
   text
 }
 
-test "the steps that are left are the model's, in order" (seed: u32) {
-  for round in 0..10 {
-    (steps, page) = steps_of(crowded_source(u64(Int(seed) * 10 + round)))
-    var expected = List<Layer>()
-    for at, step in steps {
-      if not model.is_buried(steps, at, page) { expected.push(step) }
-    }
+fn expect_like_model(steps: List<Layer>, page: Area) {
+  var expected = List<Layer>()
+  for at, step in steps {
+    if not model.is_buried(steps, at, page) { expected.push(step) }
+  }
 
-    expect without_buried(steps, page) == expected
+  expect without_buried(steps, page) == expected
+}
+
+test "the steps that are left are the model's, in order" (seed: u32) {
+  for scene_seed in model.ten_seeds(seed) {
+    (steps, page) = steps_of(crowded_source(scene_seed))
+    expect_like_model(steps, page)
   }
 }
 
 test "fixed art that's left as a group is buried like a draw" (seed: u32) {
-  for round in 0..10 {
-    source = crowded_source(u64(Int(seed) * 10 + round))
+  for scene_seed in model.ten_seeds(seed) {
+    source = crowded_source(scene_seed)
     (draws, page) = steps_of(source)
     groups = parse.episode(source).layers
     steps = List.filled_by(draws.size, at => if at % 2 == 0 { groups[at] } else { draws[at] })
-    var expected = List<Layer>()
-    for at, step in steps {
-      if not model.is_buried(steps, at, page) { expected.push(step) }
-    }
-
-    expect without_buried(steps, page) == expected
-  }
-}
-
-test "art that its own mask cuts off needn't be covered" {
-  (lid, page) = steps_of("page 9 9 {new_arm}")
-  for (width, count) in [(4, 1), (5, 2)] {
-    masked = parse.episode("page 9 9 patch 0 0 9 9 #ff0000 mask \{ patch 2 2 {width} 4 #000000 }")
-    expect without_buried(masked.layers + lid, page).size == count
+    expect_like_model(steps, page)
   }
 }
 

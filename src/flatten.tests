@@ -24,6 +24,8 @@ fn steps(layers: Str) -> Text {
   outline(flatten(parse.episode("page 100 100 {layers}")).layers)
 }
 
+// Baking
+
 test "a fixed group becomes one plate, with its opacity and its mask" {
   expect steps("""
     group opacity 1/2 mask \{ patch 0 0 5 5 #00000080 } \{
@@ -55,6 +57,8 @@ test "a patch is listed under the nearest name, unless it only shapes the plate 
     == "[inner own]"
   expect steps(`patch "art" 0 0 9 9 #ff0000 mask { patch "edge" 0 0 5 5 #000000 }`) == "[art]"
 }
+
+// Merging
 
 const paper = `patch "paper" 0 0 100 100 #ffffff`
 const hello = `lettering "HELLO" 10 10 20 20`
@@ -102,6 +106,8 @@ test "shading joins a plate that covers only where that plate is opaque" {
   expect steps("{paper} {hello} {hero} {shading}") == "[paper] HELLO [hero shading]"
   expect steps("{paper} {hello} {hero} opacity 99% {shading}") == "[paper] HELLO [hero] [shading]*"
 }
+
+// Opening groups
 
 const room = `patch "room" 0 0 50 50 #cccccc`
 
@@ -167,6 +173,20 @@ test "a soft mask, or one with lettering, stays on its whole group" {
     == "([room] HELLO)&BANG"
 }
 
+// The count that `flatten` prints for what it saved.
+fn layers_after(episode: Episode) -> Int {
+  parse.episode(write.episode(flatten(episode))).picture().layer_count()
+}
+
+test "panels inside panels, with lettering that crosses them all, don't gain layers" {
+  panels = List.filled_by(20, at => "group mask \{ patch {at} 0 25 25 #000000 } \{ {hello}\n")
+  episode = parse.episode("page 100 100 {panels.join("")}{"}".repeat(20)}")
+  expect episode.picture().layer_count() == 60
+  expect layers_after(episode) <= 60
+}
+
+// Burying
+
 const wall = `patch "wall" 0 0 50 50 #808080`
 
 test "a buried step is left out of any group that remains, however deep it is" {
@@ -191,90 +211,7 @@ test "a buried step that has lettering stays whole" {
   expect steps("{grouped("opacity 1/2", "{room} {hello}")} {paper}") == "([room] HELLO)@1/2 [paper]"
 }
 
-// The count that `flatten` prints for what it saved.
-fn layers_after(episode: Episode) -> Int {
-  parse.episode(write.episode(flatten(episode))).picture().layer_count()
-}
-
-test "panels inside panels, with lettering that crosses them all, don't gain layers" {
-  panels = List.filled_by(20, at => "group mask \{ patch {at} 0 25 25 #000000 } \{ {hello}\n")
-  episode = parse.episode("page 100 100 {panels.join("")}{"}".repeat(20)}")
-  expect episode.picture().layer_count() == 60
-  expect layers_after(episode) <= 60
-}
-
-test "flattening never leaves more layers than there were" (seed: u32) {
-  for round in 0..10 {
-    scene_seed = u64(Int(seed) * 10 + round)
-    for scene in [model.scene(scene_seed), model.panel_scene(scene_seed)] {
-      episode = parse.episode(scene.source())
-      expect layers_after(episode) <= episode.picture().layer_count()
-    }
-  }
-}
-
-test "the written steps of panels have the model's pixels and lettering" (seed: u64) {
-  scene = model.panel_scene(seed)
-  flat = parse.episode(write.episode(flatten(parse.episode(scene.source()))))
-  model.expect_same_picture(scene, flat)
-  model.expect_same_lettering(scene, flat)
-}
-
-test "the written steps have the model's pixels, and all of the lettering" (seed: u32) {
-  for round in 0..10 {
-    scene = model.scene(u64(Int(seed) * 10 + round))
-    flat = parse.episode(write.episode(flatten(parse.episode(scene.source()))))
-    model.expect_same_picture(scene, flat)
-    model.expect_same_lettering(scene, flat)
-  }
-}
-
-test "a repainted scene's written steps have the model's pixels and lettering" (seed: u32) {
-  for round in 0..10 {
-    scene = model.repainted_scene(u64(Int(seed) * 10 + round))
-    flat = parse.episode(write.episode(flatten(parse.episode(scene.source()))))
-    model.expect_same_picture(scene, flat)
-    model.expect_same_lettering(scene, flat)
-  }
-}
-
-fn expect_nothing_buried(art: Art, page: Area) {
-  match art {
-    :plate(_) | :lettering(_) => {}
-    :group(layers) => for at, layer in layers {
-      expect not model.is_buried(layers, at, page)
-      expect_nothing_buried(layer.art, page)
-    }
-    :faded(inner, _) => expect_nothing_buried(inner, page)
-    :masked(inner, mask) => for part in [inner, mask] { expect_nothing_buried(part, page) }
-  }
-}
-
-test "no buried step without lettering is left, at any depth" (seed: u32) {
-  for round in 0..10 {
-    flat = flatten(parse.episode(model.repainted_scene(u64(Int(seed) * 10 + round)).source()))
-    expect_nothing_buried(flat.picture(), flat.page)
-  }
-}
-
-fn nesting(text: Str) -> Int {
-  var depth = 0, deepest = 0
-  for byte in text.bytes {
-    if byte == '{' { depth += 1 }
-    if byte == '}' { depth -= 1 }
-    deepest = max(deepest, depth)
-  }
-
-  deepest
-}
-
-// Otherwise an episode at the parser's limit would flatten to one that can't be read.
-test "the steps are nested no deeper than the episode, apart from a plate's own braces" (
-  seed: u64,
-) {
-  source = model.scene(seed).source()
-  expect nesting(write.episode(flatten(parse.episode(source)))) <= max(nesting(source), 1)
-}
+// Splitting
 
 // Allows so few tiles that much of a small scene is too intricate for one plate.
 fn tight(tiles: Size) -> Allowance { Allowance { in_all: tiles, per_patch: 0 } }
@@ -336,19 +273,91 @@ test "it's a plate's tiles that count, and not the pieces that they're joined fr
   expect tight_steps(100, frames.join(" ")) == "[]"
 }
 
+// Generated scenes
+
+// A scene's steps, the text that they're written as, and what that reads back as.
+data RoundTrip { steps: Episode, text: Text, read_back: Episode }
+
+// Flattens the scene and writes it, and expects that to have the model's pixels and lettering.
+fn expect_like_model(scene: model.Scene, allowance: Allowance = Allowance {}) -> RoundTrip {
+  steps = flatten(parse.episode(scene.source()), allowance)
+  text = write.episode(steps)
+  read_back = parse.episode(text)
+  model.expect_same_picture(scene, read_back)
+  model.expect_same_lettering(scene, read_back)
+  RoundTrip { steps, text, read_back }
+}
+
+test "the written steps have the model's pixels, and all of the lettering" (seed: u32) {
+  for scene_seed in model.ten_seeds(seed) { _ = expect_like_model(model.scene(scene_seed)) }
+}
+
+test "the written steps of panels have the model's pixels and lettering" (seed: u64) {
+  _ = expect_like_model(model.panel_scene(seed))
+}
+
+test "a repainted scene's written steps have the model's pixels and lettering" (seed: u32) {
+  for scene_seed in model.ten_seeds(seed) {
+    _ = expect_like_model(model.repainted_scene(scene_seed))
+  }
+}
+
+test "flattening never leaves more layers than there were" (seed: u32) {
+  for scene_seed in model.ten_seeds(seed) {
+    for scene in [model.scene(scene_seed), model.panel_scene(scene_seed)] {
+      episode = parse.episode(scene.source())
+      expect layers_after(episode) <= episode.picture().layer_count()
+    }
+  }
+}
+
+fn expect_nothing_buried(art: Art, page: Area) {
+  match art {
+    :plate(_) | :lettering(_) => {}
+    :group(layers) => for at, layer in layers {
+      expect not model.is_buried(layers, at, page)
+      expect_nothing_buried(layer.art, page)
+    }
+    :faded(inner, _) => expect_nothing_buried(inner, page)
+    :masked(inner, mask) => for part in [inner, mask] { expect_nothing_buried(part, page) }
+  }
+}
+
+test "no buried step without lettering is left, at any depth" (seed: u32) {
+  for scene_seed in model.ten_seeds(seed) {
+    flat = flatten(parse.episode(model.repainted_scene(scene_seed).source()))
+    expect_nothing_buried(flat.picture(), flat.page)
+  }
+}
+
+fn nesting(text: Str) -> Int {
+  var depth = 0, deepest = 0
+  for byte in text.bytes {
+    if byte == '{' { depth += 1 }
+    if byte == '}' { depth -= 1 }
+    deepest = max(deepest, depth)
+  }
+
+  deepest
+}
+
+// Otherwise an episode at the parser's limit would flatten to one that can't be read.
+test "the steps are nested no deeper than the episode, apart from a plate's own braces" (
+  seed: u64,
+) {
+  source = model.scene(seed).source()
+  expect nesting(write.episode(flatten(parse.episode(source)))) <= max(nesting(source), 1)
+}
+
 test "however art is split, it has the model's pixels and lettering, and gains no layers" (
   seed: u64,
   tiles: u8,
 ) {
   for scene in [model.scene(seed), model.panel_scene(seed), model.repainted_scene(seed)] {
     episode = parse.episode(scene.source())
-    steps = flatten(episode, tight(tiles % 8))
-    text = write.episode(steps)
-    flat = parse.episode(text)
-    model.expect_same_picture(scene, flat)
-    model.expect_same_lettering(scene, flat)
-    expect matching.episodes_match(flat, steps)
-    expect layer_count(steps.layers) == layer_count(flat.layers) <= layer_count(episode.layers)
+    RoundTrip { steps, text, read_back } = expect_like_model(scene, tight(tiles % 8))
+    expect matching.episodes_match(read_back, steps)
+    expect layer_count(steps.layers) == layer_count(read_back.layers) <= layer_count(episode.layers)
     expect nesting(text) <= max(nesting(scene.source()), 1)
     expect_nothing_buried(steps.picture(), steps.page)
   }

@@ -22,6 +22,12 @@ pub data Node { content: Content, multiplies: Bool, opacity: Share, mask: List<N
 
 pub data Scene { plates: List<List<Swatch>>, letterings: List<Frame>, nodes: List<Node>, seed: u64 }
 
+// Most small scenes miss any one rewrite, so a test may try ten for each seed that it's given. No
+// two seeds share any of their ten.
+pub fn ten_seeds(seed: u32) -> List<u64> {
+  List.filled_by(10, round => u64(Int(seed) * 10 + round))
+}
+
 // Scenes are crowded, and have many opaque patches and plain groups, so that every rewrite applies
 // to some and only just fails to apply to others.
 pub fn scene(seed: u64) -> Scene {
