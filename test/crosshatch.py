@@ -2,7 +2,8 @@
 # Lines that cross a million times flatten to a small file, which has the episode's slices.
 import os
 
-from textures import art, flatten, group, lettering, run, shuffled
+from program import flatten, run
+from shapes import art, group, lettering, on_paper, shuffled
 
 
 def hatch(height, step, color="#00000020"):
@@ -10,11 +11,11 @@ def hatch(height, step, color="#00000020"):
     return down + [f"patch 0 {y} 800 1 {color}" for y in range(0, height, step)]
 
 
-left, _ = flatten("grid", 96_000, hatch(96_000, 8), seconds=60)
+left = flatten("grid", on_paper(96_000, hatch(96_000, 8)), seconds=60).layers
 size = os.path.getsize("grid.flat")
 assert left <= 4 and size < 10_000_000, f"{left} layers in {size:,} bytes"
-slices = [run("render", name, ".", f"{name}.out", seconds=60)[0] for name in ["grid", "grid.flat"]]
-assert slices[0] == slices[1]
+layered, flat = (run("render", name, ".", f"{name}.out", seconds=60) for name in ["grid", "grid.flat"])
+assert layered.lines == flat.lines
 
 # Whatever crosses, and wherever it lies, the plates grow with the patches and not with the
 # crossings. These are a tenth as tall. Each has a number of layers that it may leave.
@@ -40,7 +41,7 @@ for name, (layers, most) in {
     "under-art": (lines + art(9600), 3),
     "painted-over": (group("opacity 1/2", lines) + letters + ["patch 0 0 800 9600 #000000"], 22 + 1),
 }.items():
-    left, _ = flatten(name, 9600, layers, seconds=30)
+    left = flatten(name, on_paper(9600, layers), seconds=30).layers
     with open(f"{name}.flat") as file:
         tiles = file.read().count("  tile ")
     if left > most or tiles > 50 * len(layers):

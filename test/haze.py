@@ -1,6 +1,7 @@
 #!/usr/bin/env python3
 # Many faint washes over much art take seconds.
-from textures import art, flatten, group, lettering, run, shuffled
+from program import flatten, run
+from shapes import art, group, lettering, on_paper, shuffled
 
 
 def washes(height, paint):
@@ -9,7 +10,7 @@ def washes(height, paint):
 
 # A haze over a whole episode.
 layers = art(96_000) + lettering(96_000) + washes(96_000, "#ffffff01")
-assert flatten("haze", 96_000, layers, seconds=30)[0] == 222
+assert flatten("haze", on_paper(96_000, layers), seconds=30).layers == 222
 run("compare", "haze", "haze.flat", seconds=30)
 
 # Other hazes, over a tenth of one. Each takes about a second.
@@ -19,4 +20,5 @@ for name, haze in {
     "shading": shuffled(washes(9600, "#8080c003 multiply")),
     "faded": group("opacity 2/3", washes(9600, "#ffffff01")),
 }.items():
-    assert flatten(name, 9600, art(9600) + lettering(9600) + haze, seconds=10)[0] == 24
+    layers = art(9600) + lettering(9600) + haze
+    assert flatten(name, on_paper(9600, layers), seconds=10).layers == 24

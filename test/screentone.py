@@ -2,15 +2,20 @@
 # Hundreds of thousands of dots take seconds, whatever their blend.
 import filecmp
 
-from textures import flatten, group, lettering, shuffled
+from program import flatten
+from shapes import group, lettering, on_paper, shuffled
 
 
 def dots(count):
     return [f"patch {i % 200 * 4} {i // 200 * 4} 2 2 #000000" for i in range(count)]
 
 
-_, plain = flatten("plain", 96_000, group('"tone"', dots(400_000)), seconds=60)
-flatten("multiplied", 96_000, group('"tone" multiply', dots(400_000)), seconds=3 * plain)
+def time_for(name, layers, limit):
+    return flatten(name, on_paper(96_000, layers), seconds=limit).seconds
+
+
+plain = time_for("plain", group('"tone"', dots(400_000)), limit=60)
+time_for("multiplied", group('"tone" multiply', dots(400_000)), limit=3 * plain)
 assert filecmp.cmp("plain.flat", "multiplied.flat", shallow=False)
 
 # No dot is compared with all of the others, wherever the tone lies and whatever its order. Each of
@@ -18,7 +23,7 @@ assert filecmp.cmp("plain.flat", "multiplied.flat", shallow=False)
 # shading, or in sinking past the layers that are held up.
 tone = dots(100_000)
 page_wide, panel = 'lettering "wide" 0 0 800 2000', "patch 0 0 800 2000 #ffeedd"
-_, plain = flatten("plain", 96_000, tone, seconds=60)
+plain = time_for("plain", tone, limit=60)
 slow = []
 for name, layers in {
     "under-lettering": group("multiply", tone) + lettering(96_000),
@@ -30,6 +35,6 @@ for name, layers in {
     "on-a-plate": [page_wide, panel, *group("multiply", tone)],
     "covering": [page_wide, *shuffled(tone)],
 }.items():
-    if flatten(name, 96_000, layers, seconds=120)[1] > 5 * plain:
+    if time_for(name, layers, limit=120) > 5 * plain:
         slow.append(name)
 assert not slow, f"these took over five times as long as the plain dots: {slow}"
