@@ -14,7 +14,8 @@ def hatch(height, step, color="#00000020"):
 left = flatten("grid", on_paper(96_000, hatch(96_000, 8)), seconds=60).layers
 size = os.path.getsize("grid.flat")
 assert left <= 4 and size < 10_000_000, f"{left} layers in {size:,} bytes"
-layered, flat = (run("render", name, ".", f"{name}.out", seconds=60) for name in ["grid", "grid.flat"])
+layered = run("render", "grid", ".", "layered", seconds=60)
+flat = run("render", "grid.flat", ".", "flat", seconds=60)
 assert layered.lines == flat.lines
 
 # Whatever crosses, and wherever it lies, the plates grow with the patches and not with the

@@ -1,6 +1,7 @@
 #!/usr/bin/env python3
 # Flattens piles: thousands of layers on one spot, with patches and lettering taking turns. Each
-# takes about ten seconds at most, and would take minutes if the work grew with the cube of its size.
+# takes about ten seconds at most, and would take minutes if the work grew with the cube of the
+# number of layers.
 from program import flatten
 from shapes import dice
 

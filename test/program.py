@@ -35,6 +35,14 @@ def write(path, contents):
         file.write(contents.encode() if isinstance(contents, str) else contents)
 
 
+# Runs the function that follows, in a new folder of its own.
+def case(function):
+    os.mkdir(function.__name__)
+    os.chdir(function.__name__)
+    function()
+    os.chdir("..")
+
+
 # Saves an episode's lines as NAME, and flattens it to NAME.flat. Returns the number of layers that
 # are left, and how long it took.
 def flatten(name, lines, seconds=60):
