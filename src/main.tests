@@ -44,6 +44,35 @@ test "a mistake in the command line exits with 2" with scenarios {
   })
 }
 
+const readme: [u8] = embed "../README.md"
+const short_comic: [u8] = embed "../examples/short.comic"
+
+// Expects README.md to have the text as an indented block, or as the end of one.
+fn expect_in_readme(text: [u8]) {
+  lines = text.utf8_lossy().lines().map(line => if line.is_empty() { "" } else { "    {line}" })
+  expect readme.contains("\n{lines.join("\n")}\n\n")
+}
+
+test "the README's example runs as shown" with scenarios {
+  with_tool(() => {
+    io.make_folders("examples/en")
+    io.make_folders("tmp")
+    write_file("examples/short.comic", short_comic)
+    for (name, bytes) in english { write_file("examples/en/{name}", bytes) }
+    for command in [
+      "flatten examples/short.comic tmp/short.flat",
+      "render tmp/short.flat examples/en tmp/short-en",
+    ] {
+      outcome = run_command(command)
+      expect outcome.exit_code == 0
+      expect_in_readme("$ tmp/main {command}\n{outcome.stdout}")
+    }
+
+    expect_in_readme(short_comic)
+    expect_in_readme(io.read("tmp/short.flat"))
+  })
+}
+
 test "the rooftop example flattens, and so does its output" with scenarios {
   with_tool(() => {
     write_file("rooftop", rooftop)
